@@ -1,0 +1,22 @@
+# Notes
+
+## Open questions
+- **What if a merge joins two boxes that one cousin named differently?** One vote per face allows
+  one name, and no name may be discarded. Here their latest name gets the vote, and the other stays
+  listed with no vote. The face is disputed until they vote on it again.
+- **How much overlap is enough?** Here the shared pixels have to be at least half of the pixels that
+  the two boxes cover together, and that has to hold for every two boxes of a face.
+- **Which photos of two people are disputed?** Here, those in which a face that has either name also
+  has another name. A majority doesn't settle a dispute.
+- **Are all scans of a print at one resolution?** The spec gives only offsets and quarter turns, so
+  nothing is scaled. A cousin with a finer scan has to scale its numbers before entering them.
+- **Is there one family?** Here a server holds one family, who all see the whole catalog.
+
+## Rules that must always hold
+1. A box that's moved to the shared frame and back has exactly the same pixel coordinates.
+2. Boxes are combined only when they overlap enough and come from different scans.
+3. Each cousin has one vote per face.
+4. A merge never discards a dissenting name. Only the cousin who gave a name can take it back.
+5. Two people are listed together only when they're named on two different faces of a photo, and the
+   photo is marked if either name is disputed.
+6. Only the family sees the catalog, and only the organizer merges scans.
