@@ -1,0 +1,48 @@
+// Who is calling, and which rows they may reach. The whole family reads everything, so the rules
+// here are about writes. A statement can only take a table from one of these functions.
+
+import keys
+import sql { Row }
+import server/auth
+import server/http { SignedIn, Staff }
+import server/tables
+
+// ## Callers
+
+// In order of rank, since the library knows a role by its number.
+pub type Role = cousin | organizer
+
+// Anyone in the family, including the organizer.
+pub type Cousin = SignedIn<Text>
+pub type Organizer = Staff<Text>
+
+// The first migration adds the organizer as this cousin.
+const organizer_id = 1
+
+data TokenOwner is Row { id: Int }
+
+// The organizer's token is a setting. Every other is stored, as its hash.
+pub fn sign_in(request: http.SignInRequest, organizer_token: keys.Key) -> auth.SignIn<Text> {
+  proof = auth.verify_key("ORGANIZER_TOKEN", request.bearer(), organizer_token) catch e {
+    return auth.key_unavailable(e)
+  }
+
+  if proof is not none {
+    return auth.by_proof_lookup(proof, _ => :found("{organizer_id}", Int(Role.organizer)))
+  }
+
+  auth.by_hash(request.bearer(), hash => {
+    owner = Cousins.whole().find_by_token<TokenOwner>("token_hash", hash) else return :unknown
+    :found("{owner.id}", Int(Role.cousin))
+  })
+}
+
+// ## Tables
+
+pub type Cousins {}
+Cousins is tables.Shared { name = "cousin" }
+
+// Leaves out the organizer, so that no stored token can act in their name.
+pub fn managed_cousins(_: Organizer) -> sql.Writable<Cousins, sql.Everyone> {
+  Cousins.rows().where("id <> {organizer_id}")
+}

@@ -1,0 +1,29 @@
+// Helpers for the scenes, which run the real server beside an empty database.
+import json
+import keys { FakeKeys }
+import server/db { Schema }
+import server/scenarios { TestClient, as_user }
+import server/test_db
+import ./database
+import ./main
+
+const organizer_token: Str = "the organizer's token for tests"
+
+// The test database accepts any client, so its password is empty.
+pub fn server_keys() -> FakeKeys {
+  FakeKeys.with_keys([("DATABASE_URL", "".bytes), ("ORGANIZER_TOKEN", organizer_token.bytes)])
+}
+
+pub fn with_server(scene: fn()) { test_db.run(main.main, database.Migrations.steps, scene) }
+
+pub fn with_token(name: Str, token: Str) -> TestClient {
+  as_user(name).with_header("authorization", "Bearer {token}")
+}
+
+pub fn organizer() -> TestClient { with_token("organizer", organizer_token) }
+
+pub fn name_body(name: Str) -> Text { json.object().put("name", name).finish() }
+
+pub fn enrolled(name: Str) -> TestClient {
+  with_token(name, organizer().post("/cousins", name_body(name)).text_at("token"))
+}
