@@ -42,6 +42,8 @@ pub fn sign_in(request: http.SignInRequest, organizer_token: keys.Key) -> auth.S
 pub type Cousins {}
 Cousins is tables.Shared { name = "cousin" }
 
+pub fn cousins() -> sql.Rows<Cousins> { Cousins.rows().read_only() }
+
 // Leaves out the organizer, so that no stored token can act in their name.
 pub fn managed_cousins(_: Organizer) -> sql.Writable<Cousins, sql.Everyone> {
   Cousins.rows().where("id <> {organizer_id}")

@@ -20,3 +20,23 @@ test "each cousin has a name of their own" {
     expect organizer().post("/cousins", name_body(" ")).status() == 400
   })
 }
+
+test "a new token ends the last one" {
+  with_server(() => {
+    ann = enrolled("Ann")
+    expect ann.get("/cousins").json_at("items.1") == `{"id":2,"name":"Ann"}`
+    expect ann.post("/cousins/2/token", "").status() == 403
+
+    token = organizer().post("/cousins/2/token", "").text_at("token")
+    expect ann.get("/cousins").status() == 401
+    expect with_token("Ann", token).get("/cousins").status() == 200
+  })
+}
+
+test "no token is issued for the organizer, or for nobody" {
+  with_server(() => {
+    for id in [1, 99] {
+      expect organizer().post("/cousins/{id}/token", "").status() == 404
+    }
+  })
+}
