@@ -1,0 +1,82 @@
+// Rectangles of pixels, and moving them between a scan and its photo's shared frame. In both, x
+// runs right and y runs down.
+import json { Json }
+
+// These limits are far beyond any real scan, and keep every product well inside an Int.
+pub type Length = Int where 1 <= it <= 1_000_000
+pub type Offset = Int where -1_000_000 <= it <= 1_000_000
+pub type QuarterTurns = Int where 0 <= it <= 3
+
+pub data Dimensions { width: Length, height: Length }
+
+// Covers the pixels from (x, y) up to, but not including, (x + width, y + height).
+pub data Rect { x: Int, y: Int, width: Length, height: Length }
+pub Rect is Json
+
+pub spec fn Rect.has_pixel(self, x: Int, y: Int) -> Bool {
+  @x <= x < @x + @width and @y <= y < @y + @height
+}
+
+// How a scan lies in the shared frame. It's turned clockwise, and then the top left corner of the
+// turned scan is put at (x, y).
+pub data Placement { scan: Dimensions, quarter_turns: QuarterTurns, x: Offset, y: Offset }
+
+// Where one pixel of a scan goes, a quarter turn at a time. Each turn makes the bottom row the left
+// column, and swaps the scan's sides.
+spec fn turn_pixel(x: Int, y: Int, width: Int, height: Int, turns: Int) -> (Int, Int) {
+  if turns <= 0 { (x, y) } else { turn_pixel(height - 1 - y, x, height, width, turns - 1) }
+}
+
+pub fn Placement.to_frame(self, rect: Rect) -> Rect {
+  // The result covers the same pixels of the print as `rect` does.
+  claim every x: Int, y: Int {
+    (turned_x, turned_y) = turn_pixel(x, y, @scan.width, @scan.height, @quarter_turns)
+    result.has_pixel(turned_x + @x, turned_y + @y) == rect.has_pixel(x, y)
+  }
+
+  turned = turn(rect, @scan, @quarter_turns)
+  Rect { ..turned, x: turned.x + @x, y: turned.y + @y }
+}
+
+// The result lies partly or wholly off the scan, if `rect` is in a part that was cropped away.
+pub fn Placement.to_scan(self, rect: Rect) -> Rect {
+  unshifted = Rect { ..rect, x: rect.x - @x, y: rect.y - @y }
+  turn(unshifted, @turned_dimensions(), (4 - @quarter_turns) % 4)
+}
+
+fn Placement.turned_dimensions(self) -> Dimensions {
+  if @quarter_turns % 2 == 0 { return @scan }
+  Dimensions { width: @scan.height, height: @scan.width }
+}
+
+// Where `rect` is once the picture that it's on has been turned clockwise.
+fn turn(rect: Rect, picture: Dimensions, quarter_turns: QuarterTurns) -> Rect {
+  Rect { x, y, width, height } = rect
+  from_right = picture.width - x - width
+  from_bottom = picture.height - y - height
+  match quarter_turns {
+    0 => rect
+    1 => Rect { x: from_bottom, y: x, width: height, height: width }
+    2 => Rect { x: from_right, y: from_bottom, width, height }
+    else => Rect { x: y, y: from_right, width: height, height: width }
+  }
+}
+
+pub proof fn round_trip_is_exact(placement: Placement, rect: Rect) {
+  claim placement.to_scan(placement.to_frame(rect)) == rect
+  claim placement.to_frame(placement.to_scan(rect)) == rect
+}
+
+// Whether all of `rect` is on a scan of this size.
+pub fn Dimensions.holds(self, rect: Rect) -> Bool {
+  0 <= rect.x <= @width - rect.width and 0 <= rect.y <= @height - rect.height
+}
+
+// The lemma above only covers calls that return. For a box on its scan, they always do.
+pub fn comes_back(placement: Placement, rect: Rect) -> Bool {
+  require placement.scan.holds(rect)
+  claim never panics
+  claim result
+
+  placement.to_scan(placement.to_frame(rect)) == rect
+}
