@@ -5,6 +5,7 @@ import keys
 import sql { Row }
 import server/auth
 import server/http { SignedIn, Staff }
+import server/row_ids
 import server/tables
 
 // ## Callers
@@ -18,6 +19,8 @@ pub type Organizer = Staff<Text>
 
 // The first migration adds the organizer as this cousin.
 const organizer_id = 1
+
+pub fn id_of(cousin: Cousin) -> Int { cousin.id.to_int() else panic("sign_in gives a row's id") }
 
 data TokenOwner is Row { id: Int }
 
@@ -47,4 +50,22 @@ pub fn cousins() -> sql.Rows<Cousins> { Cousins.rows().read_only() }
 // Leaves out the organizer, so that no stored token can act in their name.
 pub fn managed_cousins(_: Organizer) -> sql.Writable<Cousins, sql.Everyone> {
   Cousins.rows().where("id <> {organizer_id}")
+}
+
+pub type Scans {}
+
+Scans is tables.Shared {
+  name = "scan"
+  fixed = ["cousin_id", "width", "height"]
+}
+
+pub Scans is row_ids.Table {
+  Key = Int
+  fn column() -> row_ids.Column { Scans.whole().ids_in("id") }
+}
+
+pub fn scans() -> sql.Rows<Scans> { Scans.rows().read_only() }
+
+pub fn own_scans(cousin: Cousin) -> sql.Writable<Scans, sql.Everyone> {
+  Scans.rows().restrict_to("cousin_id = {id_of(cousin)}")
 }

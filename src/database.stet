@@ -21,5 +21,24 @@ pub Migrations is db.Schema {
         insert into cousin (name, name_key) values ('Organizer', 'organizer')
         """,
     ),
+    // A photo is the scans that share a photo_id, so a new scan is a photo of its own. The last
+    // three columns say how the scan lies in that photo's frame.
+    db.step(
+      "create_scan",
+      """
+        create table scan (
+          id bigserial primary key,
+          cousin_id bigint not null references cousin,
+          title text not null,
+          width bigint not null check (width between 1 and 1000000),
+          height bigint not null check (height between 1 and 1000000),
+          photo_id bigserial,
+          quarter_turns bigint not null default 0 check (quarter_turns between 0 and 3),
+          x bigint not null default 0 check (x between -1000000 and 1000000),
+          y bigint not null default 0 check (y between -1000000 and 1000000));
+        create index scan_by_photo on scan (photo_id, id);
+        create index scan_by_cousin on scan (cousin_id)
+        """,
+    ),
   ]
 }

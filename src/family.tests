@@ -1,6 +1,7 @@
 // Helpers for the scenes, which run the real server beside an empty database.
 import json
 import keys { FakeKeys }
+import sql
 import server/db { Schema }
 import server/scenarios { TestClient, as_user }
 import server/test_db
@@ -26,4 +27,18 @@ pub fn name_body(name: Str) -> Text { json.object().put("name", name).finish() }
 
 pub fn enrolled(name: Str) -> TestClient {
   with_token(name, organizer().post("/cousins", name_body(name)).text_at("token"))
+}
+
+pub fn scan_body(width: Int, height: Int) -> Text {
+  json.object().put("width", width).put("height", height).finish()
+}
+
+// Returns the new scan's id.
+pub fn enter_scan(cousin: TestClient, width: Int = 1000, height: Int = 800) -> Int {
+  cousin.post("/scans", scan_body(width, height)).int_at("id")
+}
+
+// Runs a statement on the scene's database, behind the server's back.
+pub fn run_sql(statement: sql.Statement) {
+  with db.Pool = db.new_pool(), db.Db = test_db.of_scene() { _ = db.execute(statement) }
 }

@@ -12,9 +12,11 @@ import server/http
 import ./access { Role }
 import ./cousins
 import ./database
+import ./scans
 
 fn add_routes(edit router: http.Router<Text>) {
   cousins.add_routes(edit router)
+  scans.add_routes(edit router)
   router.health("/healthz", () => true)
 }
 

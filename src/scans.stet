@@ -1,0 +1,44 @@
+// Cousins enter their scans. Only a scan's dimensions are kept, and never its picture.
+import json { Json }
+import sql { Row }
+import server/db { Page, Tx }
+import server/http { Created }
+import server/owned
+import server/row
+import server/row_ids { Id }
+import server/verbs { Verbs }
+import ./access { Cousin, Scans }
+import ./geometry { Length }
+import ./quotas
+
+pub fn add_routes(edit router: http.Router<Text>) {
+  router.change("POST /scans", add_scan)
+  router.read("GET /scans", list_scans)
+}
+
+type Title = Text where it.char_count() <= 200
+
+data NewScan is Json { title: Title = "", width: Length, height: Length }
+
+data ScanEntry is Json, Row {
+  id: Id<Scans>,
+  photo_id: Int,
+  cousin_id: Int,
+  title: Text,
+  width: Int,
+  height: Int,
+}
+
+fn add_scan(cousin: Cousin, edit tx: Tx, new: NewScan) -> Created<ScanEntry> {
+  scan = row.required(tx.execute_one<ScanEntry>("""
+    insert into {access.own_scans(cousin)} (cousin_id, title, width, height)
+    values ({access.id_of(cousin)}, {new.title}, {new.width}, {new.height}) returning *
+    """))
+
+  quotas.check_cousin(edit tx, cousin)
+  Created(scan)
+}
+
+fn list_scans(_: Cousin, paging: owned.Wanted<100>) -> Page<ScanEntry> {
+  db.page<ScanEntry>(access.scans(), "id", paging.page())
+}

@@ -1,0 +1,51 @@
+import keys
+import server/scenarios
+import ./family { enrolled, enter_scan, run_sql, scan_body, server_keys, with_server }
+
+with scenarios
+with keys.Keys, KeyChecks = server_keys()
+
+test "each new scan is a photo of its own, which the whole family sees" {
+  with_server(() => {
+    (ann, bo) = (enrolled("Ann"), enrolled("Bo"))
+    expect ann.post("/scans", `{"title":"Picnic","width":1000,"height":800}`).status() == 201
+    _ = enter_scan(bo)
+
+    listed = bo.get("/scans")
+    expect listed.json_at("items.0")
+      == `{"id":1,"photo_id":1,"cousin_id":2,"title":"Picnic","width":1000,"height":800}`
+    expect listed.int_at("items.1.photo_id") == 2
+  })
+}
+
+test "a scan's sides are from 1 to 1,000,000 pixels" {
+  with_server(() => {
+    ann = enrolled("Ann")
+    expect ann.post("/scans", scan_body(1, 1_000_000)).status() == 201
+    for (width, height) in [(0, 5), (5, -1), (1_000_001, 5)] {
+      expect ann.post("/scans", scan_body(width, height)).status() == 400
+    }
+  })
+}
+
+test "a retry doesn't enter a scan twice, even if a reply is lost" {
+  with_server(() => {
+    ann = enrolled("Ann").with_header("idempotency-key", "k")
+    _ = simulate(only: [:lost_reply], () => ann.post("/scans", scan_body(10, 10)))
+    expect ann.post("/scans", scan_body(10, 10)).status() == 201
+    expect ann.get("/scans").int_at("items.size") == 1
+  })
+}
+
+test "a cousin may enter 20,000 scans" {
+  with_server(() => {
+    (ann, bo) = (enrolled("Ann"), enrolled("Bo"))
+    run_sql("""
+      insert into scan (cousin_id, title, width, height)
+      select 2, '', 10, 10 from generate_series(1, 19999)
+      """)
+    expect ann.post("/scans", scan_body(10, 10)).status() == 201
+    expect ann.post("/scans", scan_body(10, 10)).text_at("code") == "over_quota"
+    expect bo.post("/scans", scan_body(10, 10)).status() == 201
+  })
+}
