@@ -80,3 +80,23 @@ pub fn comes_back(placement: Placement, rect: Rect) -> Bool {
 
   placement.to_scan(placement.to_frame(rect)) == rect
 }
+
+// How many pixels two rectangles have in common.
+pub spec fn exact_shared_area(a: Rect, b: Rect) -> Int {
+  columns = max(0, min(a.x + a.width, b.x + b.width) - max(a.x, b.x))
+  rows = max(0, min(a.y + a.height, b.y + b.height) - max(a.y, b.y))
+  columns * rows
+}
+
+pub fn Rect.shared_area(self, other: Rect) -> Int {
+  claim result == exact_shared_area(self, other)
+
+  columns = min(@right(), other.right()) - max(@x, other.x)
+  rows = min(@bottom(), other.bottom()) - max(@y, other.y)
+  max(0, columns) * max(0, rows)
+}
+
+pub fn Rect.area(self) -> Int { @width * @height }
+
+fn Rect.right(self) -> Int { @x + @width }
+fn Rect.bottom(self) -> Int { @y + @height }

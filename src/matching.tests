@@ -1,0 +1,61 @@
+// A box in a row of boxes that are all 10 pixels high.
+fn mark(scan_id: Int, x: Int, width: geometry.Length = 30) -> Mark {
+  Mark { scan_id, rect: Rect { x, y: 0, width, height: 10 } }
+}
+
+// The positions of each face's marks.
+fn groups(marks: [Mark]) -> List<List<Int>> {
+  face_of = match_faces(marks)
+  List.filled_by(marks.size, i => Int(i)).group_by(i => face_of[i]).values()
+}
+
+test "sharing exactly half is enough, and a pixel less isn't" {
+  expect groups([mark(1, 0), mark(2, 10)]) == [[0, 1]]
+  expect groups([mark(1, 0), mark(2, 11)]) == [[0], [1]]
+}
+
+test "boxes on one scan stay apart, even through a box on another" {
+  expect groups([mark(1, 0), mark(1, 0)]) == [[0], [1]]
+  expect groups([mark(1, 0), mark(1, 0), mark(2, 0)]) == [[0, 2], [1]]
+}
+
+test "a small box inside a large one stays apart" {
+  expect groups([mark(1, 0, 100), mark(2, 20, 49)]) == [[0], [1]]
+}
+
+test "a chain of overlaps doesn't join its ends" {
+  expect groups([mark(1, 0), mark(2, 10), mark(3, 19)]) == [[0], [1, 2]]
+}
+
+test "a box goes to its closest match, whichever was drawn first" {
+  expect groups([mark(1, 0), mark(2, 8), mark(2, 1)]) == [[0, 2], [1]]
+  expect groups([mark(1, 0), mark(2, 1), mark(2, 8)]) == [[0, 1], [2]]
+}
+
+expect groups([]).is_empty()
+
+test "the largest boxes can be compared" {
+  rect = Rect { x: -1_000_000, y: 1_000_000, width: 1_000_000, height: 1_000_000 }
+  expect groups([Mark { scan_id: 1, rect }, Mark { scan_id: 2, rect }]) == [[0, 1]]
+}
+
+type Near = Int where -3 <= it <= 3
+type Short = Int where 1 <= it <= 5
+data SmallRect { x: Near, y: Near, width: Short, height: Short }
+
+fn SmallRect.rect(self) -> Rect { Rect { x: @x, y: @y, width: @width, height: @height } }
+
+fn SmallRect.pixels(self) -> Set<(Int, Int)> {
+  var pixels = Set<(Int, Int)>()
+  for x in @x..@x + @width {
+    for y in @y..@y + @height { pixels.add((x, y)) }
+  }
+
+  pixels
+}
+
+test "the rule agrees with counting pixels" (a: SmallRect, b: SmallRect) {
+  (shared, covered) = (a.pixels().intersection(b.pixels()), a.pixels().union(b.pixels()))
+  expect can_combine(Mark { scan_id: 1, rect: a.rect() }, Mark { scan_id: 2, rect: b.rect() })
+    == (2 * shared.size >= covered.size)
+}
