@@ -1,0 +1,98 @@
+// Counts the votes on one face.
+
+// The name that a cousin gave a box. A later tag has a higher id. `key` is the name's, by which
+// names are compared. No two cousins have the same name.
+pub data Tag { id: Int, cousin: Text, name: Text, key: Text }
+
+// One of a face's competing names. A merge can bring together boxes that a cousin named
+// differently. They're then a voter for their latest name, and `earlier` for the others.
+pub data Candidate { name: Text, voters: Set<Text> = Set(), earlier: Set<Text> = Set() }
+
+pub spec fn is_latest(tag: Tag, tags: [Tag]) -> Bool {
+  every other in tags {
+    if other.cousin == tag.cousin { other.id <= tag.id }
+  }
+}
+
+// Whether `names` shows this tag's name, and who gave it.
+pub spec fn shows(names: Map<Text, Candidate>, tag: Tag) -> Bool {
+  names.get(tag.key) is some(found)
+    and (found.voters.has(tag.cousin) or found.earlier.has(tag.cousin))
+}
+
+pub spec fn nobody_votes_twice(names: Map<Text, Candidate>) -> Bool {
+  every key, candidate in names {
+    every other_key, other in names {
+      every cousin in candidate.voters { key == other_key or not other.voters.has(cousin) }
+    }
+  }
+}
+
+// Returns the competing names by their keys. Each is spelled as its first tag has it.
+pub fn tally(tags: [Tag]) -> Map<Text, Candidate> {
+  // No name is lost, and none is made up.
+  claim every tag in tags { shows(result, tag) }
+  claim every key, _ in result {
+    any tag in tags { tag.key == key }
+  }
+
+  // Each cousin who named the face has exactly one vote, which goes to their latest name.
+  claim nobody_votes_twice(result)
+  claim every tag in tags {
+    any _, candidate in result { candidate.voters.has(tag.cousin) }
+  }
+
+  claim every key, candidate in result {
+    every cousin in candidate.voters {
+      any tag in tags {
+        tag.cousin == cousin and tag.key == key and is_latest(tag, tags)
+      }
+    }
+  }
+
+  latest = latest_tags(tags)
+  var names = Map<Text, Candidate>()
+  for done, tag in tags {
+    invariant every seen in tags[..done] {
+      names.get(seen.key) is some(found)
+        and if latest[seen.cousin].key == seen.key {
+          found.voters.has(seen.cousin)
+        } else {
+          found.earlier.has(seen.cousin)
+        }
+    }
+
+    invariant every key, candidate in names {
+      (any seen in tags { seen.key == key }) and every cousin in candidate.voters {
+        latest.get(cousin) is some(vote) and vote.key == key
+      }
+    }
+
+    edit candidate = names.get_or_insert(tag.key, Candidate { name: tag.name })
+    if latest[tag.cousin].key == tag.key {
+      candidate.voters.add(tag.cousin)
+    } else {
+      candidate.earlier.add(tag.cousin)
+    }
+  }
+
+  names
+}
+
+// Each cousin's latest tag.
+fn latest_tags(tags: [Tag]) -> Map<Text, Tag> {
+  claim every tag in tags {
+    result.get(tag.cousin) is some(latest) and latest.id >= tag.id
+  }
+
+  claim every cousin, tag in result { tag.cousin == cousin and tags.has(tag) }
+
+  var latest = Map<Text, Tag>()
+  for tag in tags {
+    if not (latest.get(tag.cousin) is some(found) and found.id > tag.id) {
+      latest[tag.cousin] = tag
+    }
+  }
+
+  latest
+}
