@@ -1,0 +1,26 @@
+import ./geometry { Rect }
+
+// A box that one cousin, who has the scan's number for a name, has given each of `names`.
+fn box(id: Int, scan_id: Int, x: Int, names: [Str]) -> FaceBox {
+  FaceBox {
+    id,
+    mark: Mark { scan_id, rect: Rect { x, y: 0, width: 30, height: 30 } },
+    tags: names.map(name => Tag { id, cousin: "{scan_id}", name, key: name }),
+  }
+}
+
+expect find([]).is_empty()
+
+test "a face gathers the names from all of its boxes" {
+  found = find([
+    box(1, 1, 0, ["rose"]),
+    box(2, 1, 100, ["walter"]),
+    box(3, 2, 102, ["walter"]),
+    box(4, 2, 3, ["lily"]),
+    box(5, 2, 200, []),
+  ])
+
+  expect found.map(face => face.boxes.map(each => each.id)) == [[1, 4], [2, 3], [5]]
+  expect found.map(face => face.names.keys().join(" ")) == ["rose lily", "walter", ""]
+  expect found.map(face => face.is_disputed()) == [true, false, false]
+}
