@@ -69,3 +69,16 @@ pub fn scans() -> sql.Rows<Scans> { Scans.rows().read_only() }
 pub fn own_scans(cousin: Cousin) -> sql.Writable<Scans, sql.Everyone> {
   Scans.rows().restrict_to("cousin_id = {id_of(cousin)}")
 }
+
+pub type Boxes {}
+
+Boxes is tables.Shared {
+  name = "box"
+  fixed = ["scan_id", "cousin_id", "x", "y", "width", "height"]
+}
+
+pub fn boxes() -> sql.Rows<Boxes> { Boxes.rows().read_only() }
+
+pub fn own_boxes(cousin: Cousin) -> sql.Writable<Boxes, sql.Everyone> {
+  Boxes.rows().restrict_to("cousin_id = {id_of(cousin)}")
+}

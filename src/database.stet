@@ -40,5 +40,20 @@ pub Migrations is db.Schema {
         create index scan_by_cousin on scan (cousin_id)
         """,
     ),
+    // A box stays in its own scan's pixels, however that's merged.
+    db.step(
+      "create_box",
+      """
+        create table box (
+          id bigserial primary key,
+          scan_id bigint not null references scan,
+          cousin_id bigint not null references cousin,
+          x bigint not null check (x >= 0),
+          y bigint not null check (y >= 0),
+          width bigint not null check (width > 0),
+          height bigint not null check (height > 0));
+        create index box_by_scan on box (scan_id)
+        """,
+    ),
   ]
 }

@@ -42,3 +42,17 @@ pub fn enter_scan(cousin: TestClient, width: Int = 1000, height: Int = 800) -> I
 pub fn run_sql(statement: sql.Statement) {
   with db.Pool = db.new_pool(), db.Db = test_db.of_scene() { _ = db.execute(statement) }
 }
+
+// A box's x, y, width and height.
+pub type Area = (Int, Int, Int, Int)
+
+fn area_object(area: Area) -> json.Writer {
+  json.object().put("x", area.0).put("y", area.1).put("width", area.2).put("height", area.3)
+}
+
+pub fn area_json(area: Area) -> Text { area_object(area).finish() }
+
+// Returns the new box's id.
+pub fn draw(cousin: TestClient, scan: Int, area: Area) -> Int {
+  cousin.post("/scans/{scan}/boxes", area_json(area)).int_at("id")
+}

@@ -1,6 +1,7 @@
 // Rectangles of pixels, and moving them between a scan and its photo's shared frame. In both, x
 // runs right and y runs down.
 import json { Json }
+import sql { Row }
 
 // These limits are far beyond any real scan, and keep every product well inside an Int.
 pub type Length = Int where 1 <= it <= 1_000_000
@@ -8,10 +9,12 @@ pub type Offset = Int where -1_000_000 <= it <= 1_000_000
 pub type QuarterTurns = Int where 0 <= it <= 3
 
 pub data Dimensions { width: Length, height: Length }
+pub Dimensions is Row
 
 // Covers the pixels from (x, y) up to, but not including, (x + width, y + height).
 pub data Rect { x: Int, y: Int, width: Length, height: Length }
 pub Rect is Json
+pub Rect is Row
 
 pub spec fn Rect.has_pixel(self, x: Int, y: Int) -> Bool {
   @x <= x < @x + @width and @y <= y < @y + @height
@@ -20,6 +23,7 @@ pub spec fn Rect.has_pixel(self, x: Int, y: Int) -> Bool {
 // How a scan lies in the shared frame. It's turned clockwise, and then the top left corner of the
 // turned scan is put at (x, y).
 pub data Placement { scan: Dimensions, quarter_turns: QuarterTurns, x: Offset, y: Offset }
+pub Placement is Row
 
 // Where one pixel of a scan goes, a quarter turn at a time. Each turn makes the bottom row the left
 // column, and swaps the scan's sides.

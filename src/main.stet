@@ -12,11 +12,15 @@ import server/http
 import ./access { Role }
 import ./cousins
 import ./database
+import ./boxes
+import ./photos
 import ./scans
 
 fn add_routes(edit router: http.Router<Text>) {
   cousins.add_routes(edit router)
   scans.add_routes(edit router)
+  photos.add_routes(edit router)
+  boxes.add_routes(edit router)
   router.health("/healthz", () => true)
 }
 

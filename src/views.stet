@@ -1,0 +1,54 @@
+// What the family is shown of a photo, as JSON.
+import json { Json }
+import ./catalog { Photo, Scan }
+import ./faces { Face, FaceBox }
+import ./geometry { Rect }
+
+pub data PhotoView { id: Int, scans: List<PlacedScan>, faces: List<FaceView> }
+pub PhotoView is Json
+
+pub data PlacedScan {
+  id: Int,
+  title: Text,
+  width: Int,
+  height: Int,
+  quarter_turns: Int,
+  x: Int,
+  y: Int,
+}
+
+// `rect` is where the face's first box is in the shared frame.
+pub data FaceView { rect: Rect, boxes: List<BoxView> }
+
+// `rect` is in the scan's own pixels, as it was drawn.
+pub data BoxView { id: Int, scan_id: Int, rect: Rect }
+
+pub fn of_photo(photo: Photo) -> PhotoView {
+  PhotoView {
+    id: photo.id,
+    scans: photo.scans.values().map(scan => of_placed_scan(scan)),
+    faces: photo.faces.map(face => of_face(photo, face)),
+  }
+}
+
+fn of_placed_scan(scan: Scan) -> PlacedScan {
+  placement = scan.placement
+  PlacedScan {
+    id: scan.id,
+    title: scan.title,
+    width: placement.scan.width,
+    height: placement.scan.height,
+    quarter_turns: placement.quarter_turns,
+    x: placement.x,
+    y: placement.y,
+  }
+}
+
+fn of_face(photo: Photo, face: Face) -> FaceView {
+  FaceView { rect: face.boxes[0].mark.rect, boxes: face.boxes.map(box => of_box(photo, box)) }
+}
+
+fn of_box(photo: Photo, box: FaceBox) -> BoxView {
+  scan = photo.scans[box.mark.scan_id]
+  BoxView { id: box.id, scan_id: scan.id, rect: scan.placement.to_scan(box.mark.rect) }
+}
