@@ -7,4 +7,7 @@ limits src/main.stet
 
   // One file says which rows a statement can reach. Plain SQL can reach any (stet doc POSTGRES).
   only src/access may use server/tables
+
+  // Names are only changed by a cousin's own vote, and never by a merge.
+  only src/boxes may use src/access.own_tags
   nobody may use db.unchecked

@@ -82,3 +82,17 @@ pub fn boxes() -> sql.Rows<Boxes> { Boxes.rows().read_only() }
 pub fn own_boxes(cousin: Cousin) -> sql.Writable<Boxes, sql.Everyone> {
   Boxes.rows().restrict_to("cousin_id = {id_of(cousin)}")
 }
+
+pub type Tags {}
+
+Tags is tables.Shared {
+  name = "tag"
+  fixed = ["box_id", "cousin_id", "name", "name_key"]
+}
+
+pub fn tags() -> sql.Rows<Tags> { Tags.rows().read_only() }
+
+// The only way to write tags. Not even the organizer can change another cousin's.
+pub fn own_tags(cousin: Cousin) -> sql.Writable<Tags, sql.Everyone> {
+  Tags.rows().restrict_to("cousin_id = {id_of(cousin)}")
+}

@@ -1,4 +1,4 @@
-// Cousins draw boxes around faces, on anyone's scans.
+// Cousins draw boxes around faces, on anyone's scans, and say who each one is.
 import error
 import json { Json }
 import server/db { Tx }
@@ -8,13 +8,16 @@ import server/verbs { Verbs }
 import ./access { Cousin }
 import ./catalog
 import ./geometry { Length, Rect }
+import ./names { Name }
 import ./quotas
 
 pub fn add_routes(edit router: http.Router<Text>) {
   router.change("POST /scans/:scan_id/boxes", draw_box)
+  router.change("PUT /boxes/:id/vote", vote)
+  router.change("DELETE /boxes/:id/vote", withdraw_vote)
 }
 
-data NewBox is Json { x: Int, y: Int, width: Length, height: Length }
+data NewBox is Json { x: Int, y: Int, width: Length, height: Length, name: Name? = none }
 data Drawn is Json { id: Int }
 
 fn draw_box(cousin: Cousin, edit tx: Tx, scan_id: Int, new: NewBox) -> Created<Drawn> {
@@ -30,6 +33,35 @@ fn draw_box(cousin: Cousin, edit tx: Tx, scan_id: Int, new: NewBox) -> Created<D
     returning id
     """))
 
+  if new.name is some(name) { add_tag(edit tx, cousin, id, name) }
   quotas.check_photo(edit tx, scan.photo_id)
   Created(Drawn { id })
+}
+
+fn add_tag(edit tx: Tx, cousin: Cousin, box_id: Int, name: Name) {
+  tx.execute("""
+    insert into {access.own_tags(cousin)} (box_id, cousin_id, name, name_key)
+    values ({box_id}, {access.id_of(cousin)}, {names.tidy(name)}, {names.key(name)})
+    """)
+}
+
+data Vote is Json { name: Name }
+
+// Replaces any other name that the cousin gave the box's face. Their tags that agree stay on its
+// other boxes, in case those are parted again.
+fn vote(cousin: Cousin, edit tx: Tx, id: Int, new: Vote) {
+  (photo_id, box_ids) = catalog.face_with_box(edit tx, id)
+  tx.execute("""
+    delete from {access.own_tags(cousin)}
+    where box_id = any({box_ids}) and (box_id = {id} or name_key <> {names.key(new.name)})
+    """)
+
+  add_tag(edit tx, cousin, id, new.name)
+  quotas.check_photo(edit tx, photo_id)
+}
+
+// Takes back every name that the cousin gave the box's face.
+fn withdraw_vote(cousin: Cousin, edit tx: Tx, id: Int) {
+  (_, box_ids) = catalog.face_with_box(edit tx, id)
+  tx.execute("delete from {access.own_tags(cousin)} where box_id = any({box_ids})")
 }

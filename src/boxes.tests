@@ -1,6 +1,10 @@
 import keys
+import tasks
 import server/scenarios
-import ./family { area_json, draw, enrolled, enter_scan, run_sql, server_keys, with_server }
+import ./family {
+  area_json, faces_in, name_body, vote_for, draw, enrolled, enter_scan, run_sql, server_keys,
+  with_server,
+}
 
 with scenarios
 with keys.Keys, keys.KeyChecks = server_keys()
@@ -51,5 +55,49 @@ test "a photo may have 2,000 boxes" {
     expect ann.post("/scans/{scan}/boxes", body).status() == 201
     expect ann.post("/scans/{scan}/boxes", body).text_at("code") == "over_quota"
     expect ann.post("/scans/{other}/boxes", body).status() == 201
+  })
+}
+
+test "a cousin has one vote on a face, which only they can change or withdraw" {
+  with_server(() => {
+    (ann, bo, cy) = (enrolled("Ann"), enrolled("Bo"), enrolled("Cy"))
+    box = draw(ann, enter_scan(ann), (0, 0, 50, 50), "Lily")
+    vote_for(bo, box, " Aunt  Rose")
+    for _ in 0..2 { vote_for(cy, box, "aunt rose") }
+    expect faces_in(1) == ["1: Aunt Rose(Bo Cy) Lily(Ann) disputed"]
+
+    vote_for(bo, box, "Iris")
+    expect cy.delete("/boxes/{box}/vote").status() == 204
+    expect faces_in(1) == ["1: Iris(Bo) Lily(Ann) disputed"]
+
+    vote_for(ann, box, "Iris")
+    expect faces_in(1) == ["1: Iris(Ann Bo)"]
+    expect ann.put("/boxes/{box}/vote", name_body("")).status() == 400
+    expect ann.put("/boxes/99/vote", name_body("Iris")).status() == 404
+  })
+}
+
+test "votes that arrive at once still count once for each cousin" {
+  with_server(() => {
+    cousins = [enrolled("Ann"), enrolled("Bo")]
+    box = draw(cousins[0], enter_scan(cousins[0]), (0, 0, 50, 50))
+    _ = tasks.map_index(4, i => vote_for(cousins[i % 2], box, "Rose"))
+    expect faces_in(1) == ["1: Rose(Ann Bo)"]
+  })
+}
+
+test "a photo may have 20,000 name tags, and a vote can still be changed then" {
+  with_server(() => {
+    (ann, bo) = (enrolled("Ann"), enrolled("Bo"))
+    box = draw(ann, enter_scan(ann), (0, 0, 5, 5))
+    run_sql("insert into cousin (name, name_key) select n, n from generate_series(1, 19999) n")
+    run_sql("""
+      insert into tag (box_id, cousin_id, name, name_key)
+      select {box}, id, 'Rose', 'rose' from cousin where id > 3
+      """)
+
+    vote_for(ann, box, "Lily")
+    expect bo.put("/boxes/{box}/vote", name_body("Iris")).text_at("code") == "over_quota"
+    vote_for(ann, box, "Iris")
   })
 }

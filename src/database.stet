@@ -55,5 +55,19 @@ pub Migrations is db.Schema {
         create index box_by_scan on box (scan_id)
         """,
     ),
+    // A tag is never updated. A new vote is a new row, so ids tell which is a cousin's latest.
+    db.step(
+      "create_tag",
+      """
+        create table tag (
+          id bigserial primary key,
+          box_id bigint not null references box,
+          cousin_id bigint not null references cousin,
+          name text not null,
+          name_key text not null,
+          constraint one_tag_each unique (box_id, cousin_id));
+        create index tag_by_name on tag (name_key)
+        """,
+    ),
   ]
 }

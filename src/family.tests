@@ -7,6 +7,7 @@ import server/scenarios { TestClient, as_user }
 import server/test_db
 import ./database
 import ./main
+import ./views { PhotoView }
 
 const organizer_token: Str = "the organizer's token for tests"
 
@@ -53,6 +54,31 @@ fn area_object(area: Area) -> json.Writer {
 pub fn area_json(area: Area) -> Text { area_object(area).finish() }
 
 // Returns the new box's id.
-pub fn draw(cousin: TestClient, scan: Int, area: Area) -> Int {
-  cousin.post("/scans/{scan}/boxes", area_json(area)).int_at("id")
+pub fn draw(cousin: TestClient, scan: Int, area: Area, name: Str? = none) -> Int {
+  body = if name is some(text) {
+    area_object(area).put("name", text).finish()
+  } else {
+    area_json(area)
+  }
+
+  cousin.post("/scans/{scan}/boxes", body).int_at("id")
+}
+
+pub fn vote_for(cousin: TestClient, box: Int, name: Str) {
+  expect cousin.put("/boxes/{box}/vote", name_body(name)).status() == 204
+}
+
+// A line for each face: its boxes, and then each name with its voters, as in
+// "1+3: Rose(Ann Bo) Lily(Cy) disputed". A cousin who only gave a name earlier has a ~.
+pub fn faces_in(photo: Int) -> List<Text> {
+  json.decode<PhotoView>(organizer().get("/photos/{photo}").body).faces.map(face => {
+    var line = "{face.boxes.map(box => "{box.id}").join("+")}:"
+    for each in face.names {
+      expect each.votes == each.voters.size
+      line.add(" {each.name}({(each.voters + each.earlier.map(cousin => "~{cousin}")).join(" ")})")
+    }
+
+    if face.disputed { line.add(" disputed") }
+    line
+  })
 }

@@ -18,7 +18,10 @@ pub data PlacedScan {
 }
 
 // `rect` is where the face's first box is in the shared frame.
-pub data FaceView { rect: Rect, boxes: List<BoxView> }
+pub data FaceView { rect: Rect, boxes: List<BoxView>, names: List<NameView>, disputed: Bool }
+
+// `earlier` has the cousins who gave this name, but whose vote goes to a later one.
+pub data NameView { name: Text, votes: Int, voters: List<Text>, earlier: List<Text> }
 
 // `rect` is in the scan's own pixels, as it was drawn.
 pub data BoxView { id: Int, scan_id: Int, rect: Rect }
@@ -45,7 +48,25 @@ fn of_placed_scan(scan: Scan) -> PlacedScan {
 }
 
 fn of_face(photo: Photo, face: Face) -> FaceView {
-  FaceView { rect: face.boxes[0].mark.rect, boxes: face.boxes.map(box => of_box(photo, box)) }
+  FaceView {
+    rect: face.boxes[0].mark.rect,
+    boxes: face.boxes.map(box => of_box(photo, box)),
+    names: of_names(face),
+    disputed: face.is_disputed(),
+  }
+}
+
+// The name with the most votes comes first.
+fn of_names(face: Face) -> List<NameView> {
+  var names = face.names.values().map(candidate => NameView {
+    name: candidate.name,
+    votes: candidate.voters.size,
+    voters: candidate.voters.keys().sorted(),
+    earlier: candidate.earlier.keys().sorted(),
+  })
+
+  names.sort_by(each => (-each.votes, each.name[..]))
+  names
 }
 
 fn of_box(photo: Photo, box: FaceBox) -> BoxView {

@@ -1,8 +1,10 @@
 // Counts the votes on one face.
+import sql { Row }
 
 // The name that a cousin gave a box. A later tag has a higher id. `key` is the name's, by which
 // names are compared. No two cousins have the same name.
 pub data Tag { id: Int, cousin: Text, name: Text, key: Text }
+pub Tag is Row
 
 // One of a face's competing names. A merge can bring together boxes that a cousin named
 // differently. They're then a voter for their latest name, and `earlier` for the others.
