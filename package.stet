@@ -10,4 +10,5 @@ limits src/main.stet
 
   // Names are only changed by a cousin's own vote, and never by a merge.
   only src/boxes may use src/access.own_tags
+  only src/merges may use src/access.scans_to_place
   nobody may use db.unchecked

@@ -70,6 +70,8 @@ pub fn own_scans(cousin: Cousin) -> sql.Writable<Scans, sql.Everyone> {
   Scans.rows().restrict_to("cousin_id = {id_of(cousin)}")
 }
 
+pub fn scans_to_place(_: Organizer) -> sql.Writable<Scans, sql.Everyone> { Scans.rows() }
+
 pub type Boxes {}
 
 Boxes is tables.Shared {

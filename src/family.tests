@@ -82,3 +82,22 @@ pub fn faces_in(photo: Int) -> List<Text> {
     line
   })
 }
+
+// A scan's id, quarter turns, x and y.
+pub type Laid = (Int, Int, Int, Int)
+
+pub fn merge_body(scans: [Laid]) -> Text {
+  items = scans.map(((id, turns, x, y)) => {
+    json.object().put("id", id).put("quarter_turns", turns).put("x", x).put("y", y).finish()
+  })
+
+  "\{\"scans\":[{items.join(",")}]}"
+}
+
+// Returns the photo's id.
+pub fn merged(scans: [Laid]) -> Int {
+  organizer().post("/merges", merge_body(scans)).int_at("photo_id")
+}
+
+// Merges scans that lie exactly on each other.
+pub fn stacked(ids: [Int]) -> Int { merged(ids.map(id => (id, 0, 0, 0))) }

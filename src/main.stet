@@ -12,6 +12,7 @@ import server/http
 import ./access { Role }
 import ./cousins
 import ./database
+import ./merges
 import ./boxes
 import ./photos
 import ./scans
@@ -21,6 +22,7 @@ fn add_routes(edit router: http.Router<Text>) {
   scans.add_routes(edit router)
   photos.add_routes(edit router)
   boxes.add_routes(edit router)
+  merges.add_routes(edit router)
   router.health("/healthz", () => true)
 }
 

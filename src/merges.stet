@@ -1,0 +1,71 @@
+// The organizer says which scans are of one print, and how they lie on each other. That only
+// changes the scans' own rows, and no box or tag.
+import error
+import json { Json }
+import server/db { Tx }
+import server/http
+import server/verbs { Verbs }
+import ./access { Organizer }
+import ./catalog
+import ./geometry { Offset, QuarterTurns }
+import ./quotas
+
+pub fn add_routes(edit router: http.Router<Text>) {
+  router.change("POST /merges", merge)
+  router.change("POST /scans/:id/detach", detach)
+}
+
+data Placed { id: Int, quarter_turns: QuarterTurns, x: Offset, y: Offset }
+type Layout = List<Placed> where 1 <= it.size <= 50, "must list 1 to 50 scans"
+
+data NewMerge is Json { scans: Layout }
+data InPhoto is Json { photo_id: Int }
+
+// The request lays out the whole photo, so the same route corrects an earlier merge, and stands a
+// lone sideways scan upright. The photo keeps the lowest of its parts' ids.
+fn merge(organizer: Organizer, edit tx: Tx, new: NewMerge) -> InPhoto {
+  ids = new.scans.map(scan => scan.id)
+  if Set.of(ids).size < ids.size {
+    fail error.bad_request("a scan is listed twice", code: "scan_repeated")
+  }
+
+  photo_ids = ids.map(id => catalog.scan(edit tx, id).photo_id)
+
+  // A scan that was left out would stay where it was in a frame that no longer exists.
+  left_out = tx.one<Int>("""
+    select id from {access.scans()} where photo_id = any({photo_ids}) and id <> all({ids}) limit 1
+    """)
+  if left_out is not none {
+    fail error.conflict("list every scan that these are merged with already", code: "scan_left_out")
+  }
+
+  photo_id = photo_ids.min() else panic("a layout has a scan")
+  for scan in new.scans {
+    tx.must_change("""
+      update {access.scans_to_place(organizer)}
+      set photo_id = {photo_id}, quarter_turns = {scan.quarter_turns}, x = {scan.x}, y = {scan.y}
+      where id = {scan.id}
+      """)
+  }
+
+  quotas.check_photo(edit tx, photo_id)
+  InPhoto { photo_id }
+}
+
+// Undoes a merge for one scan, which becomes a new photo with its own boxes and their names.
+fn detach(organizer: Organizer, edit tx: Tx, id: Int) -> InPhoto {
+  scan = catalog.scan(edit tx, id)
+  other = tx.one<Int>("""
+    select id from {access.scans()} where photo_id = {scan.photo_id} and id <> {id} limit 1
+    """)
+  if other is none {
+    fail error.conflict("that scan isn't merged", code: "not_merged")
+  }
+
+  photo_id = error.found(tx.execute_one<Int>("""
+    update {access.scans_to_place(organizer)}
+    set photo_id = default, quarter_turns = 0, x = 0, y = 0 where id = {id} returning photo_id
+    """))
+
+  InPhoto { photo_id }
+}

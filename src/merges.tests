@@ -1,0 +1,133 @@
+import keys
+import tasks
+import server/scenarios { TestClient }
+import ./family {
+  area_json, draw, enrolled, enter_scan, faces_in, merge_body, merged, organizer, run_sql,
+  server_keys, stacked, vote_for, with_server,
+}
+
+with scenarios
+with keys.Keys, keys.KeyChecks = server_keys()
+
+// Enters a scan with one face, which is always in the same place. Returns the scan's id.
+fn portrait(cousin: TestClient, name: Str) -> Int {
+  scan = enter_scan(cousin)
+  _ = draw(cousin, scan, (100, 100, 50, 50), name)
+  scan
+}
+
+test "a sideways crop's names join the whole print's, and its boxes keep their pixels" {
+  with_server(() => {
+    (ann, bo) = (enrolled("Ann"), enrolled("Bo"))
+    (whole, crop) = (enter_scan(ann, 1000, 800), enter_scan(bo, 400, 600))
+    _ = draw(ann, whole, (300, 200, 100, 120), "Rose")
+    _ = draw(ann, whole, (600, 220, 90, 110), "Walter")
+    _ = draw(bo, crop, (102, 395, 120, 100), "Lily")
+    _ = draw(bo, crop, (120, 110, 110, 90), "Walter")
+
+    photo = merged([(whole, 0, 0, 0), (crop, 1, 200, 100)])
+    expect faces_in(photo) == ["1+3: Lily(Bo) Rose(Ann) disputed", "2+4: Walter(Ann Bo)"]
+    expect bo.get("/photos/{photo}").json_at("faces.0.boxes.1.rect")
+      == area_json((102, 395, 120, 100))
+    expect bo.get("/photos/{crop}").status() == 404
+
+    // The wrong turn parts the faces, and the right one joins them again.
+    expect faces_in(merged([(whole, 0, 0, 0), (crop, 2, 200, 100)])).size == 4
+    expect faces_in(merged([(whole, 0, -7, -9), (crop, 1, 193, 91)])).size == 2
+  })
+}
+
+test "a cousin who named two merged boxes has one vote, and both names stay until they choose" {
+  with_server(() => {
+    ann = enrolled("Ann")
+    photo = stacked([portrait(ann, "Rose"), portrait(ann, "Rose"), portrait(ann, "Lily")])
+    expect faces_in(photo) == ["1+2+3: Lily(Ann) Rose(~Ann) disputed"]
+
+    vote_for(ann, 1, "Rose")
+    expect faces_in(photo) == ["1+2+3: Rose(Ann)"]
+    expect ann.delete("/boxes/3/vote").status() == 204
+    expect faces_in(photo) == ["1+2+3:"]
+  })
+}
+
+test "a box that's drawn after a merge joins its face" {
+  with_server(() => {
+    (ann, bo) = (enrolled("Ann"), enrolled("Bo"))
+    photo = stacked([portrait(ann, "Rose"), enter_scan(bo)])
+    _ = draw(bo, 2, (101, 99, 50, 50), "Lily")
+    expect faces_in(photo) == ["1+2: Lily(Bo) Rose(Ann) disputed"]
+  })
+}
+
+test "a detached scan takes its own boxes and names with it" {
+  with_server(() => {
+    (ann, bo) = (enrolled("Ann"), enrolled("Bo"))
+    photo = stacked([portrait(ann, "Rose"), portrait(bo, "Lily")])
+    expect ann.post("/scans/1/detach", "").status() == 403
+
+    apart = organizer().post("/scans/1/detach", "").int_at("photo_id")
+    expect faces_in(apart) == ["1: Rose(Ann)"] and faces_in(photo) == ["2: Lily(Bo)"]
+    expect organizer().post("/scans/1/detach", "").text_at("code") == "not_merged"
+  })
+}
+
+test "a merge that's refused changes nothing" {
+  with_server(() => {
+    ann = enrolled("Ann")
+    for name in ["Rose", "Lily", "Iris"] { _ = portrait(ann, name) }
+    _ = stacked([1, 2])
+    before = ann.get("/photos/1").body
+
+    expect ann.post("/merges", merge_body([(3, 1, 0, 0)])).status() == 403
+    expect merge_status([(1, 1, 0, 0), (3, 0, 0, 0)]) == 409
+    expect merge_status([(1, 1, 0, 0), (2, 0, 0, 0), (99, 0, 0, 0)]) == 404
+    expect merge_status([(1, 1, 0, 0), (2, 0, 0, 0), (2, 0, 0, 0)]) == 400
+    expect merge_status([(3, 4, 0, 0)]) == 400 and merge_status([(3, 0, 1_000_001, 0)]) == 400
+    expect merge_status([]) == 400
+
+    run_sql("""
+      insert into box (scan_id, cousin_id, x, y, width, height)
+      select 3, 2, 0, 0, 5, 5 from generate_series(1, 1998)
+      """)
+    expect merge_status([(1, 1, 0, 0), (2, 0, 0, 0), (3, 0, 0, 0)]) == 409
+    expect ann.get("/photos/1").body == before
+  })
+}
+
+fn merge_status(scans: [family.Laid]) -> Int {
+  organizer().post("/merges", merge_body(scans)).status()
+}
+
+test "of two merges that want the same scan at once, only one gets it" {
+  with_server(() => {
+    ann = enrolled("Ann")
+    for _ in 0..3 { _ = enter_scan(ann) }
+    statuses = tasks.map_index(2, i => merge_status([(3, 0, 0, 0), (i + 1, 0, 0, 0)]))
+    expect statuses.has(200) and statuses.has(409)
+  })
+}
+
+test "a vote that arrives during a merge is kept" {
+  with_server(() => {
+    (ann, bo) = (enrolled("Ann"), enrolled("Bo"))
+    scans = [portrait(ann, "Rose"), portrait(ann, "Rose")]
+    _ = tasks.map_index(2, i => if i == 0 { _ = stacked(scans) } else { vote_for(bo, 2, "Lily") })
+    expect faces_in(1) == ["1+2: Lily(Bo) Rose(Ann) disputed"]
+  })
+}
+
+test "whatever fails during a merge, it's made whole or not at all" {
+  set_time_limit(5m)
+  with_server(() => {
+    (ann, bo) = (enrolled("Ann"), enrolled("Bo"))
+    body = merge_body([(portrait(ann, "Rose"), 0, 5, 5), (portrait(bo, "Lily"), 0, 5, 5)])
+    reply = simulate(() => organizer().post("/merges", body))
+
+    expect scenarios.becomes_true(5m, () => ann.get("/photos/1").end is :status(200))
+    if reply.end is :status(200) or ann.get("/photos/1").int_at("scans.0.x") == 5 {
+      expect faces_in(1) == ["1+2: Lily(Bo) Rose(Ann) disputed"]
+    } else {
+      expect faces_in(1) == ["1: Rose(Ann)"] and faces_in(2) == ["2: Lily(Bo)"]
+    }
+  })
+}
