@@ -48,6 +48,11 @@ pub fn Placement.to_scan(self, rect: Rect) -> Rect {
   turn(unshifted, @turned_dimensions(), (4 - @quarter_turns) % 4)
 }
 
+// Whether any pixel of `rect`, which is in the frame, is on the scan.
+pub fn Placement.shows_part_of(self, rect: Rect) -> Bool {
+  @to_scan(rect).shared_area(Rect { x: 0, y: 0, width: @scan.width, height: @scan.height }) > 0
+}
+
 fn Placement.turned_dimensions(self) -> Dimensions {
   if @quarter_turns % 2 == 0 { return @scan }
   Dimensions { width: @scan.height, height: @scan.width }

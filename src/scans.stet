@@ -8,12 +8,15 @@ import server/row
 import server/row_ids { Id }
 import server/verbs { Verbs }
 import ./access { Cousin, Scans }
+import ./catalog
 import ./geometry { Length }
 import ./quotas
+import ./views { ScanView }
 
 pub fn add_routes(edit router: http.Router<Text>) {
   router.change("POST /scans", add_scan)
   router.read("GET /scans", list_scans)
+  router.query("GET /scans/:id", show_scan)
 }
 
 type Title = Text where it.char_count() <= 200
@@ -41,4 +44,9 @@ fn add_scan(cousin: Cousin, edit tx: Tx, new: NewScan) -> Created<ScanEntry> {
 
 fn list_scans(_: Cousin, paging: owned.Wanted<100>) -> Page<ScanEntry> {
   db.page<ScanEntry>(access.scans(), "id", paging.page())
+}
+
+fn show_scan(_: Cousin, edit tx: Tx, id: Int) -> ScanView {
+  scan = catalog.scan(edit tx, id)
+  views.of_scan(catalog.photo(edit tx, scan.photo_id), scan)
 }

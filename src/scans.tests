@@ -1,6 +1,8 @@
 import keys
 import server/scenarios
-import ./family { enrolled, enter_scan, run_sql, scan_body, server_keys, with_server }
+import ./family {
+  area_json, draw, merged, enrolled, enter_scan, run_sql, scan_body, server_keys, with_server,
+}
 
 with scenarios
 with keys.Keys, KeyChecks = server_keys()
@@ -47,5 +49,31 @@ test "a cousin may enter 20,000 scans" {
     expect ann.post("/scans", scan_body(10, 10)).status() == 201
     expect ann.post("/scans", scan_body(10, 10)).text_at("code") == "over_quota"
     expect bo.post("/scans", scan_body(10, 10)).status() == 201
+  })
+}
+
+test "names are carried to a sideways crop, in its own pixels" {
+  with_server(() => {
+    (ann, bo) = (enrolled("Ann"), enrolled("Bo"))
+    (whole, crop) = (enter_scan(ann, 1000, 800), enter_scan(bo, 400, 600))
+    _ = draw(ann, whole, (300, 200, 100, 120), "Rose")
+    _ = draw(ann, whole, (600, 220, 90, 110), "Walter")
+    _ = draw(ann, whole, (151, 100, 50, 40), "Iris")  // One column of this is in the crop,
+    _ = draw(ann, whole, (150, 300, 50, 40), "Otto")  // and none of this.
+    _ = draw(bo, crop, (121, 112, 110, 90))
+    _ = merged([(whole, 0, 0, 0), (crop, 1, 200, 100)])
+
+    shown = json.decode<ScanView>(bo.get("/scans/{crop}").body).faces
+    expect shown.map(face => face.names[0].name) == ["Rose", "Walter", "Iris"]
+    expect shown.map(face => json.encode(face.rect)) == [
+      area_json((100, 400, 120, 100)),
+      area_json((121, 112, 110, 90)),
+      area_json((0, 599, 40, 50)),
+    ]
+    expect shown.map(face => (face.box_id, face.carried, face.cut_off))
+      == [(1, true, false), (5, false, false), (3, true, true)]
+
+    expect bo.get("/scans/{whole}").int_at("faces.size") == 4
+    expect bo.get("/scans/99").status() == 404
   })
 }

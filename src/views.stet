@@ -26,6 +26,56 @@ pub data NameView { name: Text, votes: Int, voters: List<Text>, earlier: List<Te
 // `rect` is in the scan's own pixels, as it was drawn.
 pub data BoxView { id: Int, scan_id: Int, rect: Rect }
 
+// One scan, with every face of its photo that can be seen on it.
+pub data ScanView {
+  id: Int,
+  photo_id: Int,
+  title: Text,
+  width: Int,
+  height: Int,
+  faces: List<FaceOnScan>,
+}
+
+pub ScanView is Json
+
+// `rect` is in this scan's pixels. If the face is `carried`, that comes from another scan's box,
+// whose id is `box_id`, and it may reach past this scan's edge.
+pub data FaceOnScan {
+  rect: Rect,
+  box_id: Int,
+  carried: Bool,
+  cut_off: Bool,
+  names: List<NameView>,
+  disputed: Bool,
+}
+
+pub fn of_scan(photo: Photo, scan: Scan) -> ScanView {
+  ScanView {
+    id: scan.id,
+    photo_id: photo.id,
+    title: scan.title,
+    width: scan.placement.scan.width,
+    height: scan.placement.scan.height,
+    faces: photo.faces.filter_map(face => of_face_on(scan, face)),
+  }
+}
+
+// Returns none if the face was cropped away.
+fn of_face_on(scan: Scan, face: Face) -> FaceOnScan? {
+  own = face.boxes.find_where(each => each.mark.scan_id == scan.id)
+  visible = face.boxes.find_where(each => scan.placement.shows_part_of(each.mark.rect))
+  box = face.boxes[try (own else visible)]
+  rect = scan.placement.to_scan(box.mark.rect)
+  FaceOnScan {
+    rect,
+    box_id: box.id,
+    carried: box.mark.scan_id != scan.id,
+    cut_off: not scan.placement.scan.holds(rect),
+    names: of_names(face),
+    disputed: face.is_disputed(),
+  }
+}
+
 pub fn of_photo(photo: Photo) -> PhotoView {
   PhotoView {
     id: photo.id,
