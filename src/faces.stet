@@ -11,6 +11,11 @@ pub type Face { pub readonly boxes: List<FaceBox>, pub readonly names: Map<Text,
   claim every box in @boxes {
     every tag in box.tags { votes.shows(@names, tag) }
   }
+  claim every key, _ in @names {
+    any box in @boxes {
+      any tag in box.tags { tag.key == key }
+    }
+  }
   claim votes.nobody_votes_twice(@names)
   claim every box in @boxes {
     every tag in box.tags {
@@ -64,14 +69,76 @@ pub fn find(boxes: [FaceBox]) -> List<Face> {
 
 // A majority doesn't settle a dispute, and nor does a name's having no vote.
 pub fn Face.is_disputed(self) -> Bool {
-  // No two names for the face go unmarked.
-  claim every a in @boxes {
-    every b in @boxes {
-      every one in a.tags {
-        every other in b.tags { one.key == other.key or result }
+  claim result == any a in @boxes {
+    any b in @boxes {
+      any one in a.tags {
+        any other in b.tags { one.key != other.key }
       }
     }
   }
 
+  spec keys = @names.keys()
+  prove if keys.size > 1 {
+    keys[0] != keys[1] and @is_called(keys[0]) and @is_called(keys[1])
+  }
+
   @names.size > 1
+}
+
+pub spec fn Face.is_called(self, key: Text) -> Bool {
+  any box in @boxes {
+    any tag in box.tags { tag.key == key }
+  }
+}
+
+// Whether any cousin gave the face the name that has this key.
+pub fn Face.has_name(self, key: Text) -> Bool {
+  claim result == @is_called(key)
+
+  @names.has(key)
+}
+
+pub type Together = no | agreed | disputed
+
+// Whether a photo with these faces shows two people, given the keys of their names. Two names for
+// one face are a disagreement, and not two people.
+pub fn together(faces: [Face], first: Text, second: Text) -> Together {
+  claim (result != :no) == any i in 0..faces.size {
+    any j in 0..faces.size {
+      i != j and faces[i].is_called(first) and faces[j].is_called(second)
+    }
+  }
+
+  // It's agreed exactly if no cousin has another name for a face that has either of these.
+  claim if result != :no {
+    (result == :agreed) == every face in faces {
+      every box in face.boxes {
+        every tag in box.tags {
+          (tag.key == first or not face.is_called(first))
+            and (tag.key == second or not face.is_called(second))
+        }
+      }
+    }
+  }
+
+  firsts = positions_of(faces, first)
+  seconds = positions_of(faces, second)
+  if not firsts.any(i => seconds.any(j => i != j)) { return :no }
+  if faces.any(face => (face.has_name(first) or face.has_name(second)) and face.is_disputed()) {
+    return :disputed
+  }
+
+  :agreed
+}
+
+fn positions_of(faces: [Face], key: Text) -> List<Size> {
+  claim every at in result { at < faces.size and faces[at].is_called(key) }
+  claim every at, face in faces { result.has(at) or not face.is_called(key) }
+
+  var positions = List<Size>()
+  for at, face in faces {
+    if face.has_name(key) { positions.push(at) }
+  }
+
+  positions
 }

@@ -24,3 +24,23 @@ test "a face gathers the names from all of its boxes" {
   expect found.map(face => face.names.keys().join(" ")) == ["rose lily", "walter", ""]
   expect found.map(face => face.is_disputed()) == [true, false, false]
 }
+
+test "two people are together only on two faces" {
+  rose_or_lily = [box(1, 1, 0, ["rose"]), box(2, 2, 0, ["lily"])]
+  expect together(find(rose_or_lily), "rose", "lily") == :no
+
+  group = find(rose_or_lily + [box(3, 1, 100, ["walter"]), box(4, 1, 200, ["otto"])])
+  expect together(group, each("rose", "lily"), "walter") == :disputed
+  expect together(group, "otto", "walter") == :agreed
+  expect together(group, "otto", "iris") == :no
+}
+
+test "twins whose names are swapped are together, and disputed" {
+  twins = [
+    box(1, 1, 0, ["rose"]),
+    box(2, 1, 100, ["lily"]),
+    box(3, 2, 0, ["lily"]),
+    box(4, 2, 100, ["rose"]),
+  ]
+  expect together(find(twins), "rose", "lily") == :disputed
+}

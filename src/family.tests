@@ -101,3 +101,19 @@ pub fn merged(scans: [Laid]) -> Int {
 
 // Merges scans that lie exactly on each other.
 pub fn stacked(ids: [Int]) -> Int { merged(ids.map(id => (id, 0, 0, 0))) }
+
+// Each photo that's listed for two people, and whether it's disputed. It reads every page.
+pub fn photos_of(first: Str, second: Str, limit: Int = 25) -> List<(Int, Bool)> {
+  query = "first={first.percent_encode()}&second={second.percent_encode()}&limit={limit}"
+  var photos = List<(Int, Bool)>(), after = ""
+  loop {
+    page = json.parse(organizer().get("/together?{query}&after={after}").body)
+    items = page.at("items").items()
+    for item in items {
+      photos.push((item.at("photo_id").int(), item.at("disputed").bool()))
+    }
+
+    after = page.at("next").opt_text() else return photos
+    expect page.at("items").items().count() == limit
+  }
+}

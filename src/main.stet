@@ -12,6 +12,7 @@ import server/http
 import ./access { Role }
 import ./cousins
 import ./database
+import ./search
 import ./merges
 import ./boxes
 import ./photos
@@ -23,6 +24,7 @@ fn add_routes(edit router: http.Router<Text>) {
   photos.add_routes(edit router)
   boxes.add_routes(edit router)
   merges.add_routes(edit router)
+  search.add_routes(edit router)
   router.health("/healthz", () => true)
 }
 

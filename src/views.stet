@@ -97,7 +97,7 @@ fn of_placed_scan(scan: Scan) -> PlacedScan {
   }
 }
 
-fn of_face(photo: Photo, face: Face) -> FaceView {
+pub fn of_face(photo: Photo, face: Face) -> FaceView {
   FaceView {
     rect: face.boxes[0].mark.rect,
     boxes: face.boxes.map(box => of_box(photo, box)),

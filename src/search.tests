@@ -1,0 +1,70 @@
+import keys
+import server/scenarios { TestClient }
+import ./family {
+  draw, enrolled, enter_scan, photos_of, server_keys, stacked, vote_for, with_server,
+}
+
+with scenarios
+with keys.Keys, keys.KeyChecks = server_keys()
+
+// Enters a scan of people in a row, with no box where a name is empty. Returns the scan's id.
+fn row_of(cousin: TestClient, people: [Str]) -> Int {
+  scan = enter_scan(cousin)
+  for at, name in people {
+    if name != "" { _ = draw(cousin, scan, (at * 100, 0, 50, 50), name) }
+  }
+
+  scan
+}
+
+test "people who were named on different crops are together once those are merged" {
+  with_server(() => {
+    (ann, bo) = (enrolled("Ann"), enrolled("Bo"))
+    scans = [row_of(ann, ["Zoë", ""]), row_of(bo, ["", "Uncle Walter"])]
+    expect photos_of("Zoë", "Uncle Walter").is_empty()
+    photo = stacked(scans)
+    expect photos_of("uncle  walter", "ZOË") == [(photo, false)]
+  })
+}
+
+test "a photo is listed under a minority's name too, and marked until they agree" {
+  with_server(() => {
+    (ann, bo, cy) = (enrolled("Ann"), enrolled("Bo"), enrolled("Cy"))
+    photo = row_of(ann, ["Rose", "Walter", "Otto"])
+    vote_for(bo, 1, "Rose")
+    vote_for(cy, 1, "Lily")
+    for name in ["Rose", "Lily"] { expect photos_of(name, "Walter") == [(photo, true)] }
+    expect photos_of("Walter", "Otto") == [(photo, false)]
+    expect photos_of("Rose", "Lily").is_empty()
+
+    shown = ann.get("/together?first=Lily&second=Otto")
+    expect shown.int_at("items.0.faces.size") == 2
+    expect shown.text_at("items.0.faces.0.names.0.name") == "Rose"
+
+    vote_for(cy, 1, "Rose")
+    expect photos_of("Rose", "Walter") == [(photo, false)]
+      and photos_of("Lily", "Walter").is_empty()
+  })
+}
+
+test "pages are full, even among photos that have both names on one face" {
+  with_server(() => {
+    (ann, bo) = (enrolled("Ann"), enrolled("Bo"))
+    var expected = List<(Int, Bool)>()
+    for _ in 0..3 {
+      _ = stacked([row_of(ann, ["Rose"]), row_of(bo, ["Lily"])])
+      expected.push((row_of(ann, ["Rose", "Lily"]), false))
+    }
+
+    for limit in 1..=4 { expect photos_of("Rose", "Lily", limit) == expected }
+  })
+}
+
+test "a search takes two different names" {
+  with_server(() => {
+    ann = enrolled("Ann")
+    for query in ["first=Rose", "first=Rose&second=ROSE", "first=Rose&second=%20"] {
+      expect ann.get("/together?{query}").status() == 400
+    }
+  })
+}
