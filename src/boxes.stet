@@ -13,6 +13,7 @@ import ./quotas
 
 pub fn add_routes(edit router: http.Router<Text>) {
   router.change("POST /scans/:scan_id/boxes", draw_box)
+  router.change("DELETE /boxes/:id", delete_box)
   router.change("PUT /boxes/:id/vote", vote)
   router.change("DELETE /boxes/:id/vote", withdraw_vote)
 }
@@ -36,6 +37,24 @@ fn draw_box(cousin: Cousin, edit tx: Tx, scan_id: Int, new: NewBox) -> Created<D
   if new.name is some(name) { add_tag(edit tx, cousin, id, name) }
   quotas.check_photo(edit tx, scan.photo_id)
   Created(Drawn { id })
+}
+
+// A cousin can delete a box that they drew, unless another's name would go with it.
+fn delete_box(cousin: Cousin, edit tx: Tx, id: Int) {
+  me = access.id_of(cousin)
+  drawn_by = error.found(tx.one<Int>("select cousin_id from {access.boxes()} where id = {id}"))
+  if drawn_by != me {
+    fail error.forbidden("only the cousin who drew a box can delete it")
+  }
+
+  others =
+    tx.one<Int>("select id from {access.tags()} where box_id = {id} and cousin_id <> {me} limit 1")
+  if others is not none {
+    fail error.conflict("another cousin has named that box", code: "named_by_others")
+  }
+
+  tx.execute("delete from {access.own_tags(cousin)} where box_id = {id}")
+  tx.must_change("delete from {access.own_boxes(cousin)} where id = {id}")
 }
 
 fn add_tag(edit tx: Tx, cousin: Cousin, box_id: Int, name: Name) {

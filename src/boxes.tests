@@ -101,3 +101,40 @@ test "a photo may have 20,000 name tags, and a vote can still be changed then" {
     vote_for(ann, box, "Iris")
   })
 }
+
+test "deleting a box never takes another cousin's name with it" {
+  with_server(() => {
+    (ann, bo) = (enrolled("Ann"), enrolled("Bo"))
+    box = draw(ann, enter_scan(ann), (0, 0, 50, 50), "Rose")
+    vote_for(bo, box, "Lily")
+    for other in [bo, family.organizer()] { expect other.delete("/boxes/{box}").status() == 403 }
+    expect ann.delete("/boxes/{box}").text_at("code") == "named_by_others"
+    expect faces_in(1) == ["1: Lily(Bo) Rose(Ann) disputed"]
+
+    expect bo.delete("/boxes/{box}/vote").status() == 204
+    expect ann.delete("/boxes/{box}").status() == 204
+    expect faces_in(1).is_empty() and ann.delete("/boxes/{box}").status() == 404
+  })
+}
+
+test "if a box is named and deleted at once, only one of those succeeds" {
+  with_server(() => {
+    (ann, bo) = (enrolled("Ann"), enrolled("Bo"))
+    box = draw(ann, enter_scan(ann), (0, 0, 50, 50))
+    delay = Duration.from_ms(each(0, 1, 2, 5, 100))
+    statuses = tasks.map_index(2, i => {
+      if i == 0 {
+        scenarios.wait(delay)
+        return ann.delete("/boxes/{box}").status()
+      }
+
+      bo.put("/boxes/{box}/vote", name_body("Lily")).status()
+    })
+
+    if statuses[0] == 204 {
+      expect statuses[1] == 404 and faces_in(1).is_empty()
+    } else {
+      expect statuses == [409, 204] and faces_in(1) == ["1: Lily(Bo)"]
+    }
+  })
+}

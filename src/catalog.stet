@@ -16,6 +16,13 @@ pub data Photo { id: Int, scans: Map<Int, Scan>, faces: List<Face> }
 
 pub fn scan(edit tx: Tx, id: Int) -> Scan { error.found(tx.find<Scan>(access.scans(), id)) }
 
+pub fn is_merged(edit tx: Tx, one: Scan) -> Bool {
+  tx.one<Int>("""
+    select id from {access.scans()} where photo_id = {one.photo_id} and id <> {one.id} limit 1
+    """)
+    is not none
+}
+
 pub fn boxes_of(photo_id: Int) -> sql.Rows<Boxes> {
   access.boxes()
     .where("scan_id in (select scan.id from {access.scans()} where scan.photo_id = {photo_id})")

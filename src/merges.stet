@@ -54,11 +54,7 @@ fn merge(organizer: Organizer, edit tx: Tx, new: NewMerge) -> InPhoto {
 
 // Undoes a merge for one scan, which becomes a new photo with its own boxes and their names.
 fn detach(organizer: Organizer, edit tx: Tx, id: Int) -> InPhoto {
-  scan = catalog.scan(edit tx, id)
-  other = tx.one<Int>("""
-    select id from {access.scans()} where photo_id = {scan.photo_id} and id <> {id} limit 1
-    """)
-  if other is none {
+  if not catalog.is_merged(edit tx, catalog.scan(edit tx, id)) {
     fail error.conflict("that scan isn't merged", code: "not_merged")
   }
 

@@ -1,4 +1,5 @@
 // Cousins enter their scans. Only a scan's dimensions are kept, and never its picture.
+import error
 import json { Json }
 import sql { Row }
 import server/db { Page, Tx }
@@ -17,6 +18,7 @@ pub fn add_routes(edit router: http.Router<Text>) {
   router.change("POST /scans", add_scan)
   router.read("GET /scans", list_scans)
   router.query("GET /scans/:id", show_scan)
+  router.change("DELETE /scans/:id", delete_scan)
 }
 
 type Title = Text where it.char_count() <= 200
@@ -49,4 +51,22 @@ fn list_scans(_: Cousin, paging: owned.Wanted<100>) -> Page<ScanEntry> {
 fn show_scan(_: Cousin, edit tx: Tx, id: Int) -> ScanView {
   scan = catalog.scan(edit tx, id)
   views.of_scan(catalog.photo(edit tx, scan.photo_id), scan)
+}
+
+// For a scan that was entered by mistake. Nobody else's work goes with it.
+fn delete_scan(cousin: Cousin, edit tx: Tx, id: Int) {
+  scan = catalog.scan(edit tx, id)
+  if scan.cousin_id != access.id_of(cousin) {
+    fail error.forbidden("only the cousin who entered a scan can delete it")
+  }
+
+  if catalog.is_merged(edit tx, scan) {
+    fail error.conflict("the organizer has to detach that scan first", code: "merged")
+  }
+
+  if tx.one<Int>("select id from {access.boxes()} where scan_id = {id} limit 1") is not none {
+    fail error.conflict("that scan still has boxes", code: "has_boxes")
+  }
+
+  tx.must_change("delete from {access.own_scans(cousin)} where id = {id}")
 }

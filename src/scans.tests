@@ -77,3 +77,21 @@ test "names are carried to a sideways crop, in its own pixels" {
     expect bo.get("/scans/99").status() == 404
   })
 }
+
+test "a cousin can delete their own scan once it's empty and unmerged" {
+  with_server(() => {
+    (ann, bo) = (enrolled("Ann"), enrolled("Bo"))
+    scan = enter_scan(ann)
+    box = draw(bo, scan, (0, 0, 5, 5))
+    _ = family.stacked([scan, enter_scan(bo)])
+    expect bo.delete("/scans/{scan}").status() == 403
+    expect ann.delete("/scans/{scan}").text_at("code") == "merged"
+
+    expect family.organizer().post("/scans/{scan}/detach", "").status() == 200
+    expect ann.delete("/scans/{scan}").text_at("code") == "has_boxes"
+
+    expect bo.delete("/boxes/{box}").status() == 204
+    expect ann.delete("/scans/{scan}").status() == 204
+    expect ann.get("/scans/{scan}").status() == 404
+  })
+}
