@@ -1,6 +1,9 @@
 // Tests of the whole server: against a plain model, and as every kind of caller.
 import keys
+import sql
+import server/access_test { Customer }
 import server/scenarios { kill, start }
+import server/test_db
 import ./family {
   Area, area_json, draw, enrolled, enter_scan, faces_in, merged, organizer, photos_of, server_keys,
   vote_for, with_server,
@@ -172,4 +175,40 @@ test "the server agrees with a plain list of what was said" (actions: Actions) {
       }
     }
   })
+}
+
+// ## Every route, as every kind of caller
+
+fn set_up_family(name: Str) -> Customer {
+  (first, second) = (enrolled(name), enrolled("{name} junior"))
+  scans = [enter_scan(first), enter_scan(first)]
+  for scan in scans {
+    _ = draw(first, scan, spots[0], "Rose")
+    _ = draw(first, scan, spots[1], "{name} senior")
+  }
+
+  _ = family.stacked(scans)
+  _ = first.delete("/scans/{enter_scan(first)}")
+  _ = enter_scan(first)
+  _ = first.get("/together?first=Rose&second={name}%20senior")
+
+  others_tags: Sql =
+    "select * from tag where cousin_id in (select id from cousin where name = {name})"
+  Customer {
+    people: [first, second],
+    staff: [organizer()],
+    staff_only: [
+      "POST /cousins",
+      "POST /cousins/:id/token",
+      "POST /merges",
+      "POST /scans/:id/detach",
+    ],
+    never_changes: [([second, organizer()], others_tags)],
+  }
+}
+
+// This finds each route by itself, including any that's added later.
+test "strangers are kept out, only the organizer merges, and nobody changes another's names" {
+  set_time_limit(5m)
+  access_test.run(with_server, set_up_family, [:shared("/*")], read_rows: test_db.rows)
 }
