@@ -39,7 +39,9 @@ pub fn main() {
     fail config.invalid("ORGANIZER_TOKEN", "it's under 16 bytes, so it could be guessed")
   }
 
-  http_config = http.Config { max_body: 65_536, staff_role: Int(Role.organizer) }
+  // An ordinary photo takes well under a millisecond to match. The largest that the quotas allow,
+  // with every box on top of every other, takes more than the usual 250 ms.
+  http_config = http.Config { max_body: 65_536, cpu: 3s, staff_role: Int(Role.organizer) }
 
   // Check the settings first, since a migration can't be undone.
   http_config.validate(host)

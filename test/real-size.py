@@ -1,0 +1,108 @@
+#!/usr/bin/env python3
+"""Runs the built server: cousins who all write at once, and the largest photo that it allows."""
+import http.client
+import json
+import os
+import subprocess
+import time
+from concurrent.futures import ThreadPoolExecutor
+
+ORGANIZER = "the-organizers-token-for-this-script"
+
+
+def call(token, method, path, body=None, status=None):
+    connection = http.client.HTTPConnection("127.0.0.1", int(os.environ["PORT"]), timeout=60)
+    headers = {"Authorization": f"Bearer {token}", "Content-Type": "application/json"}
+    connection.request(method, path, None if body is None else json.dumps(body), headers)
+    reply = connection.getresponse()
+    text = reply.read()
+    connection.close()
+    assert (reply.status == status if status else reply.status < 300), (path, reply.status, text)
+    return json.loads(text) if text else None
+
+
+def timed(token, method, path, body=None, status=None):
+    began = time.monotonic()
+    result = call(token, method, path, body, status)
+    print(f"{method} {path[:40]}: {time.monotonic() - began:.2f} s")
+    return result
+
+
+def wait_for(server):
+    for _ in range(600):
+        assert server.poll() is None, "the server has stopped"
+        try:
+            return call(ORGANIZER, "GET", "/cousins")
+        except ConnectionError:
+            time.sleep(0.1)
+    raise AssertionError("the server didn't start")
+
+
+def layout(scans):
+    return {"scans": [{"id": scan, "quarter_turns": 0, "x": 0, "y": 0} for scan in scans]}
+
+
+def cousins_at_once():
+    tokens = [call(ORGANIZER, "POST", "/cousins", {"name": f"Cousin {n}"})["token"] for n in range(12)]
+    scans = [call(token, "POST", "/scans", {"width": 2000, "height": 100})["id"] for token in tokens]
+    photo = call(ORGANIZER, "POST", "/merges", layout(scans))["photo_id"]
+
+    def work(n):
+        for spot in range(10):
+            box = {"x": spot * 100 + n, "y": 0, "width": 80, "height": 80, "name": "Someone"}
+            box_id = call(tokens[n], "POST", f"/scans/{scans[n]}/boxes", box)["id"]
+            call(tokens[n], "PUT", f"/boxes/{box_id}/vote", {"name": f"Person {spot}" if n else "Lily"})
+
+    with ThreadPoolExecutor(len(tokens)) as pool:
+        list(pool.map(work, range(len(tokens))))
+
+    faces = call(ORGANIZER, "GET", f"/photos/{photo}")["faces"]
+    assert [[name["votes"] for name in face["names"]] for face in faces] == [[11, 1]] * 10, faces
+
+
+def largest_photo():
+    """50 scans, 2,000 boxes that all overlap, and 20,000 different names of the greatest length."""
+    most = 1_000_000
+    new_scan = {"title": "𝄞" * 200, "width": most, "height": most}
+    scans = [call(ORGANIZER, "POST", "/scans", new_scan)["id"] for _ in range(50)]
+
+    # Through the API, this would take minutes.
+    subprocess.run(["psql", os.environ["DATABASE_URL"], "-q", "-v", "ON_ERROR_STOP=1", "-c", f"""
+        insert into box (scan_id, cousin_id, x, y, width, height)
+        select {scans[0]} + n % 50, 1, n * 7919 % 90001, n * 104729 % 90007, 900000, 900000
+        from generate_series(1, 1999) n;
+        insert into tag (box_id, cousin_id, name, name_key)
+        select box.id, cousin, name, name from box, generate_series(2, 11) cousin,
+          lateral (select rpad(box.id || '.' || cousin, 100, '𝄞') as name) named
+        where scan_id >= {scans[0]}
+        """], check=True)
+
+    photo = timed(ORGANIZER, "POST", "/merges", layout(scans))["photo_id"]
+    last = {"x": 0, "y": 0, "width": most, "height": most, "name": "Rose"}
+    box = timed(ORGANIZER, "POST", f"/scans/{scans[0]}/boxes", last)["id"]
+    timed(ORGANIZER, "POST", f"/scans/{scans[0]}/boxes", last, status=409)
+    timed(ORGANIZER, "PUT", f"/boxes/{box}/vote", {"name": "Iris"})
+    timed(ORGANIZER, "PUT", f"/boxes/{box - 50}/vote", {"name": "Walter"})
+
+    faces = timed(ORGANIZER, "GET", f"/photos/{photo}")["faces"]
+    assert sum(len(face["boxes"]) for face in faces) == 2000
+    assert sum(len(face["names"]) for face in faces) == 19_992
+    assert len(timed(ORGANIZER, "GET", f"/scans/{scans[0]}")["faces"]) == len(faces)
+    assert timed(ORGANIZER, "GET", "/together?first=Iris&second=Walter")["items"][0]["disputed"]
+    timed(ORGANIZER, "GET", "/people")
+    timed(ORGANIZER, "DELETE", f"/boxes/{box}/vote")
+    timed(ORGANIZER, "POST", f"/scans/{scans[1]}/detach")
+
+
+def main():
+    server = subprocess.Popen([os.environ["PROGRAM"]], env={**os.environ, "ORGANIZER_TOKEN": ORGANIZER})
+    try:
+        wait_for(server)
+        cousins_at_once()
+        largest_photo()
+    finally:
+        server.terminate()
+        server.wait()
+
+
+main()
