@@ -20,3 +20,20 @@
 5. Two people are listed together only when they're named on two different faces of a photo, and the
    photo is marked if either name is disputed.
 6. Only the family sees the catalog, and only the organizer merges scans.
+
+## Other rules
+- A person is known only by name. Case, spacing and how an accent was typed don't count, so two
+  relatives with one name need something to tell them apart, as in "John (b. 1901)".
+- The organizer is a cousin called "Organizer", with one vote. No two cousins have the same name.
+- A merged photo keeps the lowest of its parts' ids, and the others get 404. A detached scan gets a
+  new photo id, and loses its turn and offset.
+- A name stays with the box that it was given on. So it follows that box if its scan is detached, or
+  if a closer box is drawn and takes its place in the face.
+- A name that's given while drawing a box replaces none of the cousin's others, even if the box joins
+  a face that they've named. Only a vote does.
+- Two boxes around one face on the same scan are two faces. To disagree, vote on the box that's there.
+- A face is placed in the shared frame by its oldest box. A scan shows its own box if it has one, and
+  otherwise the oldest that reaches it, which isn't trimmed to the scan's edge.
+- If two boxes match a third equally well, to a millionth, the older one is combined with it.
+- A name with a minority of the votes, or none, is still found by a search.
+- Names are listed by their votes, and then by their spelling.

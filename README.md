@@ -1,3 +1,98 @@
 # Cousins' Photograph Scans
 
-A family photo catalog that unites different scans of one print. It's an HTTP service on Postgres.
+A family photo catalog, as an HTTP service on Postgres. Cousins enter the dimensions of their scans,
+draw boxes around faces and say who each one is. No picture is uploaded. When the organizer merges
+the scans of one print, boxes around the same face are combined and their names are gathered, with
+every disagreement left in view.
+
+## Run it
+
+Postgres 14 or later has to be installed. This serves http://127.0.0.1:8080 from a development
+database:
+
+    export ORGANIZER_TOKEN=$(openssl rand -hex 16)
+    stet run
+
+`stet release` builds a program that uses the database in DATABASE_URL, and listens on HOST and PORT.
+
+## Try it
+
+In another shell with the same ORGANIZER_TOKEN, on an empty database:
+
+    api() { curl -s "127.0.0.1:8080$2" -H "Authorization: Bearer $1" ${3:+--json "$3"}; echo; }
+    ANN=$(api $ORGANIZER_TOKEN /cousins '{"name":"Ann"}' | sed 's/.*"token":"\([^"]*\)".*/\1/')
+    BO=$(api $ORGANIZER_TOKEN /cousins '{"name":"Bo"}' | sed 's/.*"token":"\([^"]*\)".*/\1/')
+
+    # Ann has the whole print, and Bo has a sideways crop.
+    api $ANN /scans '{"title":"Picnic","width":1000,"height":800}'
+    api $ANN /scans/1/boxes '{"x":300,"y":200,"width":100,"height":120,"name":"Rose"}'
+    api $ANN /scans/1/boxes '{"x":600,"y":220,"width":90,"height":110,"name":"Walter"}'
+    api $BO /scans '{"width":400,"height":600}'
+    api $BO /scans/2/boxes '{"x":102,"y":395,"width":120,"height":100,"name":"Lily"}'
+
+    api $ORGANIZER_TOKEN /merges '{"scans":[{"id":1,"quarter_turns":0,"x":0,"y":0},
+                                            {"id":2,"quarter_turns":1,"x":200,"y":100}]}'
+
+    api $BO /photos/1                               # One face is Rose or Lily, and is disputed.
+    api $BO /scans/2                                # Walter is carried over to Bo's scan.
+    api $BO '/together?first=Lily&second=Walter'    # Photo 1, marked as disputed.
+
+## Routes
+
+Each takes a bearer token, and any body is JSON. The organizer can also do all that a cousin can.
+
+| Who | Route | What it does |
+|-|-|-|
+| Organizer | `POST /cousins` `{name}` | Adds a cousin, and shows their token once |
+| Organizer | `POST /cousins/:id/token` | Replaces a cousin's token |
+| Organizer | `POST /merges` `{scans: [{id, quarter_turns, x, y}]}` | Makes these scans one photo, and returns its `photo_id` |
+| Organizer | `POST /scans/:id/detach` | Makes a merged scan a photo of its own again |
+| Cousin | `POST /scans` `{width, height, title?}` | Enters a scan, which starts as a photo of its own |
+| Cousin | `POST /scans/:id/boxes` `{x, y, width, height, name?}` | Draws a box inside anyone's scan |
+| Cousin | `PUT /boxes/:id/vote` `{name}` | Names the face that the box is part of, in place of their other names for it |
+| Cousin | `DELETE /boxes/:id/vote` | Takes back their names for that face |
+| Cousin | `DELETE /boxes/:id` | Deletes their own box, unless another cousin has named it |
+| Cousin | `DELETE /scans/:id` | Deletes their own scan, if it's unmerged and has no boxes |
+| Cousin | `GET /photos/:id` | Shows a photo's faces in its shared frame, with their boxes, names and votes |
+| Cousin | `GET /scans/:id` | Shows the faces that can be seen on one scan, in its own pixels |
+| Cousin | `GET /together?first=…&second=…` | Lists the photos of two people together, each with `disputed` |
+| Cousin | `GET /photos`, `/scans`, `/people`, `/cousins` | Lists those |
+
+A list has `items`, and a `next` to pass as `?after=` if there's more. `?limit=` makes pages shorter.
+A scan or a box that's sent again with the same `Idempotency-Key` header isn't added twice.
+`GET /healthz` needs no token.
+
+**Coordinates** are whole pixels from the top left corner. A merge turns each scan clockwise by
+`quarter_turns` (0 to 3), and then puts the turned scan's top left corner at `x`, `y` in the shared
+frame. It has to list every scan that its scans are merged with already. Send it again to correct it.
+
+**Boxes are combined** if they're on different scans and share at least half of the pixels that they
+cover together. The closest are combined first, and every two boxes of a face have to pass that test.
+
+**A face is disputed** if it has more than one name. Each name lists its `voters`. If a merge joins
+boxes that one cousin named differently, their latest name has their vote, and the others list them
+under `earlier`.
+
+**Limits:** sides and offsets of up to 1,000,000 pixels, names of 100 characters, titles of 200, and
+20,000 scans for each cousin. A photo may have 50 scans, 2,000 boxes and 20,000 name tags.
+
+## What's proved, and what's tested
+
+Proved for all inputs, of the functions that work out a photo:
+- A box that's moved to the shared frame covers the same pixels of the print, and comes back with
+  exactly the same coordinates (src/geometry.stet).
+- Every two boxes of a face are on different scans and overlap enough. Matching leaves two faces apart
+  only if joining them would break that (src/matching.stet). Every box is in a face, and none is
+  repeated (src/faces.stet).
+- Each cousin who named a face has exactly one vote on it, for their latest name. Every name on any of
+  its boxes is listed with who gave it, and no other name is (src/votes.stet, src/faces.stet).
+- Two people count as together exactly when they're named on two different faces, and as disputed
+  exactly when a face with either name has another too (src/faces.stet).
+
+Only tested, mostly by running the server on Postgres, and against a plain model:
+- Reading and saving rows, finding the photos to search, paging, and writing the JSON.
+- That the closest boxes are combined first, and which spellings are the same name.
+- Who may do what, the limits, requests that race, and merges that are cut short by a failure.
+
+The compiler checks that only src/boxes.stet can write name tags, so a merge can't. At run time, each
+such write is limited to the caller's own tags.
