@@ -11,9 +11,9 @@ pub type Face { pub readonly boxes: List<FaceBox>, pub readonly names: Map<Text,
   claim every box in @boxes {
     every tag in box.tags { votes.shows(@names, tag) }
   }
-  claim every key, _ in @names {
+  claim every key, candidate in @names {
     any box in @boxes {
-      any tag in box.tags { tag.key == key }
+      any tag in box.tags { tag.key == key and tag.name == candidate.name }
     }
   }
   claim votes.nobody_votes_twice(@names)
@@ -22,6 +22,25 @@ pub type Face { pub readonly boxes: List<FaceBox>, pub readonly names: Map<Text,
       any _, candidate in @names { candidate.voters.has(tag.cousin) }
     }
   }
+  claim every key, candidate in @names {
+    every cousin in candidate.voters { is_latest_name(@boxes, cousin, key) }
+  }
+
+spec fn is_latest_name(boxes: [FaceBox], cousin: Text, key: Text) -> Bool {
+  any box in boxes {
+    any tag in box.tags {
+      tag.cousin == cousin
+        and tag.key == key
+        and every other in boxes { votes.is_latest(tag, other.tags) }
+    }
+  }
+}
+
+spec fn clash(a: [FaceBox], b: [FaceBox]) -> Bool {
+  any one in a {
+    any other in b { not matching.may_combine(one.mark, other.mark) }
+  }
+}
 
 spec fn all_fit(boxes: [FaceBox]) -> Bool {
   every j in 0..boxes.size {
@@ -33,7 +52,20 @@ fn Face.of(take boxes: List<FaceBox>) -> Face {
   proved require boxes.size > 0 and all_fit(boxes)
   claim result.boxes == boxes
 
-  names = votes.tally(boxes.flat_map(box => copy box.tags))
+  tags = boxes.flat_map(box => copy box.tags)
+  prove every box in boxes {
+    every tag in box.tags { tags.has(tag) }
+  }
+
+  prove every tag in tags {
+    any box in boxes { box.tags.has(tag) }
+  }
+
+  prove every tag in tags {
+    if votes.is_latest(tag, tags) { is_latest_name(boxes, tag.cousin, tag.key) }
+  }
+
+  names = votes.tally(tags)
   Face { boxes, names }
 }
 
@@ -46,7 +78,13 @@ pub fn find(boxes: [FaceBox]) -> List<Face> {
 
   claim result.sum(face => face.boxes.size) == boxes.size
 
-  face_of = matching.match_faces(boxes.map(box => box.mark))
+  // No two faces could have been one.
+  claim every j in 0..result.size {
+    every i in 0..j { clash(result[i].boxes, result[j].boxes) }
+  }
+
+  marks = boxes.map(box => box.mark)
+  face_of = matching.match_faces(marks)
   var groups = Map<Size, List<FaceBox>>()
   for at, box in boxes {
     invariant every face, group in groups {
@@ -62,6 +100,18 @@ pub fn find(boxes: [FaceBox]) -> List<Face> {
     invariant groups.values().sum(group => group.size) == at
 
     groups.get_or_insert(face_of[at], []).push(box)
+  }
+
+  prove every a, _ in groups {
+    every b, _ in groups {
+      a == b
+        or matching.are_kept_apart(marks, face_of, a, b)
+        or matching.are_kept_apart(marks, face_of, b, a)
+    }
+  }
+
+  prove every a, first in groups {
+    every b, second in groups { a == b or clash(first, second) }
   }
 
   groups.values().map(group => Face.of(group))

@@ -34,8 +34,8 @@ pub spec fn nobody_votes_twice(names: Map<Text, Candidate>) -> Bool {
 pub fn tally(tags: [Tag]) -> Map<Text, Candidate> {
   // No name is lost, and none is made up.
   claim every tag in tags { shows(result, tag) }
-  claim every key, _ in result {
-    any tag in tags { tag.key == key }
+  claim every key, candidate in result {
+    any tag in tags { tag.key == key and tag.name == candidate.name }
   }
 
   // Each cousin who named the face has exactly one vote, which goes to their latest name.
@@ -65,9 +65,10 @@ pub fn tally(tags: [Tag]) -> Map<Text, Candidate> {
     }
 
     invariant every key, candidate in names {
-      (any seen in tags { seen.key == key }) and every cousin in candidate.voters {
-        latest.get(cousin) is some(vote) and vote.key == key
-      }
+      (any seen in tags { seen.key == key and seen.name == candidate.name })
+        and every cousin in candidate.voters {
+          latest.get(cousin) is some(vote) and vote.key == key
+        }
     }
 
     edit candidate = names.get_or_insert(tag.key, Candidate { name: tag.name })
