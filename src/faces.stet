@@ -53,13 +53,6 @@ fn Face.of(take boxes: List<FaceBox>) -> Face {
   claim result.boxes == boxes
 
   tags = boxes.flat_map(box => copy box.tags)
-  prove every box in boxes {
-    every tag in box.tags { tags.has(tag) }
-  }
-
-  prove every tag in tags {
-    any box in boxes { box.tags.has(tag) }
-  }
 
   prove every tag in tags {
     if votes.is_latest(tag, tags) { is_latest_name(boxes, tag.cousin, tag.key) }

@@ -19,9 +19,6 @@ pub proof fn combined_boxes_are_alike(a: Mark, b: Mark) {
   claim a.rect.has_pixel(max(a.rect.x, b.rect.x), max(a.rect.y, b.rect.y))
   claim b.rect.has_pixel(max(a.rect.x, b.rect.x), max(a.rect.y, b.rect.y))
   claim a.rect.area() <= 2 * b.rect.area() and b.rect.area() <= 2 * a.rect.area()
-
-  prove geometry.exact_shared_area(a.rect, b.rect) <= a.rect.area()
-  prove geometry.exact_shared_area(a.rect, b.rect) <= b.rect.area()
 }
 
 fn can_combine(a: Mark, b: Mark) -> Bool {
@@ -57,8 +54,6 @@ fn ranked_pairs(marks: [Mark]) -> List<Pair> {
 
   var pairs = List<Pair>()
   for second, b in marks {
-    invariant every j in 0..second { lists_pairs(pairs, marks, j, j) }
-
     for first, a in marks[..second] {
       invariant every j in 0..second { lists_pairs(pairs, marks, j, j) }
       invariant lists_pairs(pairs, marks, second, first)
