@@ -25,6 +25,11 @@ pub type Face { pub readonly boxes: List<FaceBox>, pub readonly names: Map<Text,
   claim every key, candidate in @names {
     every cousin in candidate.voters { is_latest_name(@boxes, cousin, key) }
   }
+  claim every key, candidate in @names {
+    every cousin in candidate.earlier {
+      not candidate.voters.has(cousin) and any box in @boxes { votes.gave(box.tags, cousin, key) }
+    }
+  }
 
 spec fn is_latest_name(boxes: [FaceBox], cousin: Text, key: Text) -> Bool {
   any box in boxes {

@@ -22,6 +22,10 @@ pub spec fn shows(names: Map<Text, Candidate>, tag: Tag) -> Bool {
     and (found.voters.has(tag.cousin) or found.earlier.has(tag.cousin))
 }
 
+pub spec fn gave(tags: [Tag], cousin: Text, key: Text) -> Bool {
+  any tag in tags { tag.cousin == cousin and tag.key == key }
+}
+
 pub spec fn nobody_votes_twice(names: Map<Text, Candidate>) -> Bool {
   every key, candidate in names {
     every other_key, other in names {
@@ -52,6 +56,13 @@ pub fn tally(tags: [Tag]) -> Map<Text, Candidate> {
     }
   }
 
+  // A name is never put in the mouth of a cousin who didn't give it, or listed for one twice.
+  claim every key, candidate in result {
+    every cousin in candidate.earlier {
+      gave(tags, cousin, key) and not candidate.voters.has(cousin)
+    }
+  }
+
   latest = latest_tags(tags)
   var names = Map<Text, Candidate>()
   for done, tag in tags {
@@ -69,6 +80,12 @@ pub fn tally(tags: [Tag]) -> Map<Text, Candidate> {
         and every cousin in candidate.voters {
           latest.get(cousin) is some(vote) and vote.key == key
         }
+    }
+
+    invariant every key, candidate in names {
+      every cousin in candidate.earlier {
+        gave(tags, cousin, key) and latest.get(cousin) is some(vote) and vote.key != key
+      }
     }
 
     edit candidate = names.get_or_insert(tag.key, Candidate { name: tag.name })
