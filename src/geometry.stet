@@ -11,6 +11,8 @@ pub type QuarterTurns = Int where 0 <= it <= 3
 pub data Dimensions { width: Length, height: Length }
 pub Dimensions is Row
 
+spec fn Dimensions.has_pixel(self, x: Int, y: Int) -> Bool { 0 <= x < @width and 0 <= y < @height }
+
 // Covers the pixels from (x, y) up to, but not including, (x + width, y + height).
 pub data Rect { x: Int, y: Int, width: Length, height: Length }
 pub Rect is Json
@@ -31,12 +33,16 @@ spec fn turn_pixel(x: Int, y: Int, width: Int, height: Int, turns: Int) -> (Int,
   if turns <= 0 { (x, y) } else { turn_pixel(height - 1 - y, x, height, width, turns - 1) }
 }
 
-pub fn Placement.to_frame(self, rect: Rect) -> Rect {
-  // The result covers the same pixels of the print as `rect` does.
-  claim every x: Int, y: Int {
+// Whether the two rectangles cover the same pixels of the print.
+pub spec fn Placement.puts_at(self, on_scan: Rect, in_frame: Rect) -> Bool {
+  every x: Int, y: Int {
     (turned_x, turned_y) = turn_pixel(x, y, @scan.width, @scan.height, @quarter_turns)
-    result.has_pixel(turned_x + @x, turned_y + @y) == rect.has_pixel(x, y)
+    in_frame.has_pixel(turned_x + @x, turned_y + @y) == on_scan.has_pixel(x, y)
   }
+}
+
+pub fn Placement.to_frame(self, rect: Rect) -> Rect {
+  claim @puts_at(rect, result)
 
   turned = turn(rect, @scan, @quarter_turns)
   Rect { ..turned, x: turned.x + @x, y: turned.y + @y }
@@ -44,13 +50,33 @@ pub fn Placement.to_frame(self, rect: Rect) -> Rect {
 
 // The result lies partly or wholly off the scan, if `rect` is in a part that was cropped away.
 pub fn Placement.to_scan(self, rect: Rect) -> Rect {
+  claim @puts_at(result, rect)
+
   unshifted = Rect { ..rect, x: rect.x - @x, y: rect.y - @y }
   turn(unshifted, @turned_dimensions(), (4 - @quarter_turns) % 4)
 }
 
-// Whether any pixel of `rect`, which is in the frame, is on the scan.
+// Whether some pixel of the scan lands in `rect`, which is in the frame.
+pub spec fn Placement.reaches(self, rect: Rect) -> Bool {
+  any x in 0..@scan.width {
+    any y in 0..@scan.height {
+      (turned_x, turned_y) = turn_pixel(x, y, @scan.width, @scan.height, @quarter_turns)
+      rect.has_pixel(turned_x + @x, turned_y + @y)
+    }
+  }
+}
+
 pub fn Placement.shows_part_of(self, rect: Rect) -> Bool {
-  @to_scan(rect).shared_area(Rect { x: 0, y: 0, width: @scan.width, height: @scan.height }) > 0
+  claim result == @reaches(rect)
+
+  on_scan = @to_scan(rect)
+
+  // If any of its pixels is on the scan, then so is this one.
+  spec x = max(0, on_scan.x)
+  spec y = max(0, on_scan.y)
+  prove if on_scan.has_pixel(x, y) and @scan.has_pixel(x, y) { @reaches(rect) }
+
+  on_scan.shared_area(Rect { x: 0, y: 0, width: @scan.width, height: @scan.height }) > 0
 }
 
 fn Placement.turned_dimensions(self) -> Dimensions {
@@ -78,6 +104,10 @@ pub proof fn round_trip_is_exact(placement: Placement, rect: Rect) {
 
 // Whether all of `rect` is on a scan of this size.
 pub fn Dimensions.holds(self, rect: Rect) -> Bool {
+  claim result
+    == (@has_pixel(rect.x, rect.y)
+      and @has_pixel(rect.x + rect.width - 1, rect.y + rect.height - 1))
+
   0 <= rect.x <= @width - rect.width and 0 <= rect.y <= @height - rect.height
 }
 
