@@ -16,6 +16,10 @@ pub fn add_routes(edit router: http.Router<Text>) {
 }
 
 fn show_photo(_: Cousin, edit tx: Tx, id: Int) -> PhotoView {
+  claim if succeeds {
+    any catalog.photo(_, asked) returned photo { asked == id and result.shows(photo) }
+  }
+
   views.of_photo(catalog.photo(edit tx, id))
 }
 

@@ -2,7 +2,8 @@
 import json { Json }
 import ./catalog { Photo, Scan }
 import ./faces { Face, FaceBox }
-import ./geometry { Rect }
+import ./geometry { Placement, Rect }
+import ./votes { Candidate }
 
 pub data PhotoView { id: Int, scans: List<PlacedScan>, faces: List<FaceView> }
 pub PhotoView is Json
@@ -76,12 +77,35 @@ fn of_face_on(scan: Scan, face: Face) -> FaceOnScan? {
   }
 }
 
+// Whether this has each of the photo's scans and faces, in order.
+pub spec fn PhotoView.shows(self, photo: Photo) -> Bool {
+  scans = photo.scans.values()
+  @id == photo.id
+    and @scans.size == scans.size
+    and (every i in 0..scans.size { @scans[i].shows(scans[i]) })
+    and @faces.size == photo.faces.size
+    and every i in 0..@faces.size { @faces[i].shows(photo, photo.faces[i]) }
+}
+
 pub fn of_photo(photo: Photo) -> PhotoView {
+  claim result.shows(photo)
+
   PhotoView {
     id: photo.id,
     scans: photo.scans.values().map(scan => of_placed_scan(scan)),
     faces: photo.faces.map(face => of_face(photo, face)),
   }
+}
+
+spec fn PlacedScan.shows(self, scan: Scan) -> Bool {
+  Placement { scan: size, quarter_turns, x, y } = scan.placement
+  @id == scan.id
+    and @title == scan.title
+    and @width == size.width
+    and @height == size.height
+    and @quarter_turns == quarter_turns
+    and @x == x
+    and @y == y
 }
 
 fn of_placed_scan(scan: Scan) -> PlacedScan {
@@ -97,7 +121,17 @@ fn of_placed_scan(scan: Scan) -> PlacedScan {
   }
 }
 
+pub spec fn FaceView.shows(self, photo: Photo, face: Face) -> Bool {
+  @rect == face.boxes[0].mark.rect
+    and @boxes.size == face.boxes.size
+    and (every i in 0..@boxes.size { @boxes[i].shows(photo, face.boxes[i]) })
+    and lists_names(@names, face)
+    and @disputed == face.is_disputed()
+}
+
 pub fn of_face(photo: Photo, face: Face) -> FaceView {
+  claim result.shows(photo, face)
+
   FaceView {
     rect: face.boxes[0].mark.rect,
     boxes: face.boxes.map(box => of_box(photo, box)),
@@ -106,20 +140,74 @@ pub fn of_face(photo: Photo, face: Face) -> FaceView {
   }
 }
 
-// The name with the most votes comes first.
+// Whether `listed` has each of these cousins once, and nobody else.
+spec fn lists_once(listed: [Text], cousins: Set<Text>) -> Bool {
+  listed.size == cousins.size
+    and (every cousin in cousins { listed.has(cousin) })
+    and every cousin in listed { cousins.has(cousin) }
+}
+
+spec fn NameView.shows(self, candidate: Candidate) -> Bool {
+  @name == candidate.name
+    and @votes == candidate.voters.size
+    and lists_once(@voters, candidate.voters)
+    and lists_once(@earlier, candidate.earlier)
+}
+
+spec fn share_no_voter(a: NameView, b: NameView) -> Bool {
+  every cousin in a.voters { not b.voters.has(cousin) }
+}
+
+// Whether `listed` has all of the face's names and no others, with the most votes first, and with
+// no cousin's vote under two of them.
+spec fn lists_names(listed: [NameView], face: Face) -> Bool {
+  listed.size == face.names.size
+    and (every _, candidate in face.names {
+      any each in listed { each.shows(candidate) }
+    })
+    and (every each in listed {
+      any _, candidate in face.names { each.shows(candidate) }
+    })
+    and every j in 0..listed.size {
+      every i in 0..j {
+        listed[i].votes >= listed[j].votes and share_no_voter(listed[i], listed[j])
+      }
+    }
+}
+
 fn of_names(face: Face) -> List<NameView> {
-  var names = face.names.values().map(candidate => NameView {
-    name: candidate.name,
-    votes: candidate.voters.size,
-    voters: candidate.voters.keys().sorted(),
-    earlier: candidate.earlier.keys().sorted(),
-  })
+  claim lists_names(result, face)
+
+  var names = face.names.values().map(candidate => of_name(candidate))
+  prove every i in 0..names.size {
+    every j in 0..names.size { i == j or share_no_voter(names[i], names[j]) }
+  }
 
   names.sort_by(each => (-each.votes, each.name[..]))
   names
 }
 
+fn of_name(candidate: Candidate) -> NameView {
+  claim result.shows(candidate)
+
+  NameView {
+    name: candidate.name,
+    votes: candidate.voters.size,
+    voters: candidate.voters.keys().sorted(),
+    earlier: candidate.earlier.keys().sorted(),
+  }
+}
+
+spec fn BoxView.shows(self, photo: Photo, box: FaceBox) -> Bool {
+  photo.scans.get(box.mark.scan_id) is some(scan)
+    and @id == box.id
+    and @scan_id == scan.id
+    and scan.placement.puts_at(@rect, box.mark.rect)
+}
+
 fn of_box(photo: Photo, box: FaceBox) -> BoxView {
+  claim result.shows(photo, box)
+
   scan = photo.scans[box.mark.scan_id]
   BoxView { id: box.id, scan_id: scan.id, rect: scan.placement.to_scan(box.mark.rect) }
 }
