@@ -49,6 +49,14 @@ fn list_scans(_: Cousin, paging: owned.Wanted<100>) -> Page<ScanEntry> {
 }
 
 fn show_scan(_: Cousin, edit tx: Tx, id: Int) -> ScanView {
+  claim if succeeds {
+    any catalog.scan(_, scan_id) returned found {
+      any catalog.photo(_, photo_id) returned photo {
+        scan_id == id and photo_id == found.photo_id and result.shows(photo, found)
+      }
+    }
+  }
+
   scan = catalog.scan(edit tx, id)
   views.of_scan(catalog.photo(edit tx, scan.photo_id), scan)
 }

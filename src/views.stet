@@ -50,7 +50,34 @@ pub data FaceOnScan {
   disputed: Bool,
 }
 
+// Whether the face has a box that was drawn on the scan, or that has a pixel on it.
+spec fn is_seen_on(scan: Scan, face: Face) -> Bool {
+  any box in face.boxes {
+    box.mark.scan_id == scan.id or scan.placement.reaches(box.mark.rect)
+  }
+}
+
+// Whether this has each face that can be seen on the scan, and no other.
+pub spec fn ScanView.shows(self, photo: Photo, scan: Scan) -> Bool {
+  @id == scan.id
+    and @photo_id == photo.id
+    and @title == scan.title
+    and @width == scan.placement.scan.width
+    and @height == scan.placement.scan.height
+    and @faces.size == photo.faces.count(face => is_seen_on(scan, face))
+    and (every face in photo.faces {
+      if is_seen_on(scan, face) {
+        any shown in @faces { shown.shows(scan, face) }
+      }
+    })
+    and every shown in @faces {
+      any face in photo.faces { shown.shows(scan, face) }
+    }
+}
+
 pub fn of_scan(photo: Photo, scan: Scan) -> ScanView {
+  claim result.shows(photo, scan)
+
   ScanView {
     id: scan.id,
     photo_id: photo.id,
@@ -61,8 +88,33 @@ pub fn of_scan(photo: Photo, scan: Scan) -> ScanView {
   }
 }
 
+// A scan shows its own box of a face if it has one, and otherwise the first that reaches it.
+spec fn is_box_to_show(scan: Scan, boxes: [FaceBox], at: Int) -> Bool {
+  require 0 <= at < boxes.size
+
+  boxes[at].mark.scan_id == scan.id
+    or ((every box in boxes { box.mark.scan_id != scan.id })
+      and scan.placement.reaches(boxes[at].mark.rect)
+      and every i in 0..at { not scan.placement.reaches(boxes[i].mark.rect) })
+}
+
+spec fn FaceOnScan.shows(self, scan: Scan, face: Face) -> Bool {
+  (any at, box in face.boxes {
+    is_box_to_show(scan, face.boxes, at)
+      and @box_id == box.id
+      and scan.placement.puts_at(@rect, box.mark.rect)
+      and @carried == (box.mark.scan_id != scan.id)
+  })
+    and @cut_off == not scan.placement.scan.holds(@rect)
+    and lists_names(@names, face)
+    and @disputed == face.is_disputed()
+}
+
 // Returns none if the face was cropped away.
 fn of_face_on(scan: Scan, face: Face) -> FaceOnScan? {
+  claim (result is not none) == is_seen_on(scan, face)
+  claim if result is some(shown) { shown.shows(scan, face) }
+
   own = face.boxes.find_where(each => each.mark.scan_id == scan.id)
   visible = face.boxes.find_where(each => scan.placement.shows_part_of(each.mark.rect))
   box = face.boxes[try (own else visible)]
