@@ -27,6 +27,21 @@ fn list_together(
   people: People,
   paging: owned.Wanted<25>,
 ) -> Page<Sighting> {
+  // Of the photos that it reads, it lists just those that show both people.
+  claim before sighting(_, one, other) {
+    one == names.key(people.first) and other == names.key(people.second)
+  }
+
+  claim if succeeds {
+    every sighting(_, _, _) returned seen { seen is not some(item) or result.items.has(item) }
+  }
+
+  claim if succeeds {
+    every item in result.items {
+      any sighting(_, _, _) returned seen { seen == some(item) }
+    }
+  }
+
   (first, second) = (names.key(people.first), names.key(people.second))
   if first == second {
     fail error.bad_request("name two different people", code: "same_person")
@@ -57,6 +72,19 @@ fn list_together(
 }
 
 fn sighting(photo: catalog.Photo, first: Text, second: Text) -> Sighting? {
+  claim (result is none) == (faces.together(photo.faces, first, second) == :no)
+  claim if result is some(seen) {
+    seen.photo_id == photo.id
+      and seen.disputed == (faces.together(photo.faces, first, second) == :disputed)
+  }
+
+  // It shows the faces that have either name, each with all of its other names too.
+  claim if result is some(seen) {
+    wanted = photo.faces.filter(face => face.is_called(first) or face.is_called(second))
+    seen.faces.size == wanted.size
+      and every i in 0..wanted.size { seen.faces[i].shows(photo, wanted[i]) }
+  }
+
   disputed = match faces.together(photo.faces, first, second) {
     :no => return none
     :agreed => false
