@@ -75,6 +75,9 @@ pub fn find(boxes: [FaceBox]) -> List<Face> {
   }
 
   claim result.sum(face => face.boxes.size) == boxes.size
+  claim every face in result {
+    every box in face.boxes { boxes.has(box) }
+  }
 
   // No two faces could have been one.
   claim every j in 0..result.size {
@@ -87,7 +90,7 @@ pub fn find(boxes: [FaceBox]) -> List<Face> {
   for at, box in boxes {
     invariant every face, group in groups {
       group.size > 0 and all_fit(group) and every member in group {
-        any i in 0..at { face_of[i] == face and boxes[i].mark == member.mark }
+        any i in 0..at { face_of[i] == face and boxes[i] == member }
       }
     }
 
