@@ -33,9 +33,11 @@ spec fn turn_pixel(x: Int, y: Int, width: Int, height: Int, turns: Int) -> (Int,
   if turns <= 0 { (x, y) } else { turn_pixel(height - 1 - y, x, height, width, turns - 1) }
 }
 
-// Whether the two rectangles cover the same pixels of the print.
+// Whether the two rectangles have the same sides, and cover the same pixels of the print.
 pub spec fn Placement.puts_at(self, on_scan: Rect, in_frame: Rect) -> Bool {
-  every x: Int, y: Int {
+  (width, height) = (on_scan.width, on_scan.height)
+  sides = if @quarter_turns % 2 == 0 { (width, height) } else { (height, width) }
+  (in_frame.width, in_frame.height) == sides and every x: Int, y: Int {
     (turned_x, turned_y) = turn_pixel(x, y, @scan.width, @scan.height, @quarter_turns)
     in_frame.has_pixel(turned_x + @x, turned_y + @y) == on_scan.has_pixel(x, y)
   }
@@ -100,6 +102,14 @@ fn turn(rect: Rect, picture: Dimensions, quarter_turns: QuarterTurns) -> Rect {
 pub proof fn round_trip_is_exact(placement: Placement, rect: Rect) {
   claim placement.to_scan(placement.to_frame(rect)) == rect
   claim placement.to_frame(placement.to_scan(rect)) == rect
+}
+
+// So `puts_at` leaves no room for a box to be a pixel off.
+pub proof fn same_pixels_same_rect(placement: Placement, a: Rect, b: Rect, in_frame: Rect) {
+  require placement.puts_at(a, in_frame) and placement.puts_at(b, in_frame)
+  claim a == b
+
+  prove b.has_pixel(a.x, a.y) and a.has_pixel(b.x, b.y)
 }
 
 // Whether all of `rect` is on a scan of this size.

@@ -1,0 +1,136 @@
+// What the family can rely on, from a photo's saved rows to its reply. These hold however the scans
+// are placed, and placing them is all that a merge does.
+import json
+import ./catalog { Photo, Saved }
+import ./faces { Face }
+import ./geometry { Placement, Rect }
+import ./votes
+import ./views { FaceView, NameView, PhotoView, ScanView }
+
+// `catalog.photo` and the route that shows it claim these between them.
+spec fn is_reply_for(saved: Saved, photo: Photo, reply: PhotoView) -> Bool {
+  photo.is_made_of(saved) and reply.shows(photo)
+}
+
+pub proof fn boxes_are_shown_as_drawn(saved: Saved, photo: Photo, reply: PhotoView) {
+  require is_reply_for(saved, photo, reply)
+  claim every row in saved.boxes {
+    any face in reply.faces {
+      any box in face.boxes {
+        box.id == row.id and box.scan_id == row.scan_id and box.rect == row.rect
+      }
+    }
+  }
+
+  prove every placement: Placement, a: Rect, b: Rect, in_frame: Rect {
+    if placement.puts_at(a, in_frame) and placement.puts_at(b, in_frame) { a == b }
+  } by {
+    geometry.same_pixels_same_rect(placement, a, b, in_frame)
+  }
+}
+
+spec fn has_box(face: FaceView, id: Int) -> Bool {
+  any box in face.boxes { box.id == id }
+}
+
+// Whether `name` is how some cousin spelled the name that has this key.
+spec fn spells(saved: Saved, name: Text, key: Text) -> Bool {
+  any row in saved.tags { row.tag.key == key and row.tag.name == name }
+}
+
+spec fn credits(name: NameView, cousin: Text) -> Bool {
+  name.voters.has(cousin) or name.earlier.has(cousin)
+}
+
+spec fn loses_no_name(saved: Saved, face: FaceView) -> Bool {
+  every row in saved.tags {
+    if has_box(face, row.box_id) {
+      any name in face.names {
+        spells(saved, name.name, row.tag.key) and credits(name, row.tag.cousin)
+      }
+    }
+  }
+}
+
+spec fn gave(saved: Saved, cousin: Text, name: Text, face: FaceView) -> Bool {
+  any row in saved.tags {
+    has_box(face, row.box_id) and row.tag.cousin == cousin and spells(saved, name, row.tag.key)
+  }
+}
+
+spec fn makes_up_no_name(saved: Saved, face: FaceView) -> Bool {
+  every name in face.names {
+    (every cousin in name.voters { gave(saved, cousin, name.name, face) })
+      and every cousin in name.earlier { gave(saved, cousin, name.name, face) }
+  }
+}
+
+spec fn has_two_names(saved: Saved, face: FaceView) -> Bool {
+  any one in saved.tags {
+    any other in saved.tags {
+      has_box(face, one.box_id) and has_box(face, other.box_id) and one.tag.key != other.tag.key
+    }
+  }
+}
+
+pub proof fn names_are_shown_as_given(saved: Saved, photo: Photo, reply: PhotoView) {
+  require is_reply_for(saved, photo, reply)
+  claim every face in reply.faces { loses_no_name(saved, face) }
+  claim every face in reply.faces { makes_up_no_name(saved, face) }
+  claim every face in reply.faces { face.disputed == has_two_names(saved, face) }
+
+  prove every i, face in reply.faces {
+    loses_no_name(saved, face)
+      and makes_up_no_name(saved, face)
+      and face.disputed == has_two_names(saved, face)
+  } by {
+    names_of_one_face(saved, photo, photo.faces[i], face)
+  }
+}
+
+proof fn names_of_one_face(saved: Saved, photo: Photo, face: Face, shown: FaceView) {
+  require shown.shows(photo, face)
+  require every box in face.boxes {
+    any row in saved.boxes { catalog.is_box_of(box, row, photo.scans, saved.tags) }
+  }
+
+  claim loses_no_name(saved, shown)
+  claim makes_up_no_name(saved, shown)
+  claim shown.disputed == has_two_names(saved, shown)
+
+  prove every box in face.boxes { has_box(shown, box.id) }
+  prove every row in saved.tags {
+    if has_box(shown, row.box_id) {
+      any box in face.boxes { box.tags.has(row.tag) }
+    }
+  }
+
+  prove every box in face.boxes {
+    every tag in box.tags {
+      any row in saved.tags { row.tag == tag and has_box(shown, row.box_id) }
+    }
+  }
+
+  prove every key, candidate in face.names { spells(saved, candidate.name, key) }
+  prove every row in saved.tags {
+    if has_box(shown, row.box_id) { votes.shows(face.names, row.tag) }
+  }
+
+  prove every row in saved.tags {
+    if votes.shows(face.names, row.tag) {
+      any name in shown.names {
+        name.name == face.names[row.tag.key].name and credits(name, row.tag.cousin)
+      }
+    }
+  }
+
+  prove every _, candidate in face.names {
+    (every cousin in candidate.voters { gave(saved, cousin, candidate.name, shown) })
+      and every cousin in candidate.earlier { gave(saved, cousin, candidate.name, shown) }
+  }
+}
+
+pub proof fn json_leaves_nothing_out(photo: PhotoView, scan: ScanView) {
+  claim json.try_decode<PhotoView>(json.encode(photo)) == photo
+  claim json.try_decode<ScanView>(json.encode(scan)) == scan
+}
