@@ -1,5 +1,6 @@
 // The tables. The tests check every statement in the program against them.
 import server/db
+import server/db_rules
 import server/idempotency_sql
 
 pub type Migrations {}
@@ -69,5 +70,30 @@ pub Migrations is db.Schema {
         create index tag_by_name on tag (name_key)
         """,
     ),
+    // A merge never discards a name: no transaction may both place a scan and delete a tag. A
+    // db_rules rule can only read rows, so this is two triggers. One leaves a setting that lasts
+    // until the transaction ends, and the other looks for it at the commit.
+    db.step(
+      "merge_keeps_names",
+      """
+        create function note_placing() returns trigger language plpgsql as $$ begin
+          perform set_config('catalog.is_placing', 'yes', true);
+          return null;
+        end $$;
+        create trigger note_placing after update on scan execute function note_placing();
+
+        create function merge_keeps_names() returns trigger language plpgsql as $$ begin
+          if current_setting('catalog.is_placing', true) = 'yes' then
+            raise 'a transaction that places a scan may not delete a tag';
+          end if;
+          return null;
+        end $$;
+        create constraint trigger merge_keeps_names after delete on tag initially deferred
+          for each row execute function merge_keeps_names()
+        """,
+    ).ignorable(),
+    // Nor can a name be lost by being overwritten, or a box stray from where it was drawn.
+    db_rules.on_update("tag_is_final", "tag", "false").ignorable(),
+    db_rules.on_update("box_is_final", "box", "false").ignorable(),
   ]
 }
