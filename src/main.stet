@@ -18,7 +18,26 @@ import ./boxes
 import ./photos
 import ./scans
 
+// Only these requests can write the saved names and boxes, so a merge can't.
+claim never uses access.own_tags except [
+  boxes.draw_box,
+  boxes.delete_box,
+  boxes.vote,
+  boxes.withdraw_vote,
+]
+
+claim never uses access.own_boxes except [boxes.draw_box, boxes.delete_box]
+
+// A cousin only adds and deletes scans. Placing them is for the organizer's two requests.
+claim never uses access.own_scans except [scans.add_scan, scans.delete_scan]
+claim never uses access.scans_to_place except [merges.merge, merges.detach]
+
 fn add_routes(edit router: http.Router<Text>) {
+  // Only the family gets in.
+  claim before http.Router.adds(_, route, _) {
+    route.entry is :credential | :staff or route.text == "GET /healthz"
+  }
+
   cousins.add_routes(edit router)
   scans.add_routes(edit router)
   photos.add_routes(edit router)

@@ -2,7 +2,7 @@
 // changes the scans' own rows, and no box or tag.
 import error
 import json { Json }
-import server/db { Tx }
+import server/db { Db, Tx }
 import server/http
 import server/verbs { Verbs }
 import ./access { Organizer }
@@ -11,6 +11,8 @@ import ./geometry { Offset, QuarterTurns }
 import ./quotas
 
 pub fn add_routes(edit router: http.Router<Text>) {
+  claim before http.Router.adds(_, route, _) { route.entry is :staff }
+
   router.change("POST /merges", merge)
   router.change("POST /scans/:id/detach", detach)
 }
@@ -24,6 +26,8 @@ data InPhoto is Json { photo_id: Int }
 // The request lays out the whole photo, so the same route corrects an earlier merge, and stands a
 // lone sideways scan upright. The photo keeps the lowest of its parts' ids.
 fn merge(organizer: Organizer, edit tx: Tx, new: NewMerge) -> InPhoto {
+  claim never uses Db.write except [place]
+
   ids = new.scans.map(scan => scan.id)
   if Set.of(ids).size < ids.size {
     fail error.bad_request("a scan is listed twice", code: "scan_repeated")
@@ -40,28 +44,34 @@ fn merge(organizer: Organizer, edit tx: Tx, new: NewMerge) -> InPhoto {
   }
 
   photo_id = photo_ids.min() else panic("a layout has a scan")
-  for scan in new.scans {
-    tx.must_change("""
-      update {access.scans_to_place(organizer)}
-      set photo_id = {photo_id}, quarter_turns = {scan.quarter_turns}, x = {scan.x}, y = {scan.y}
-      where id = {scan.id}
-      """)
-  }
-
+  for scan in new.scans { place(organizer, edit tx, scan, photo_id) }
   quotas.check_photo(edit tx, photo_id)
   InPhoto { photo_id }
 }
 
+fn place(organizer: Organizer, edit tx: Tx, scan: Placed, photo_id: Int) {
+  tx.must_change("""
+    update {access.scans_to_place(organizer)}
+    set photo_id = {photo_id}, quarter_turns = {scan.quarter_turns}, x = {scan.x}, y = {scan.y}
+    where id = {scan.id}
+    """)
+}
+
 // Undoes a merge for one scan, which becomes a new photo with its own boxes and their names.
 fn detach(organizer: Organizer, edit tx: Tx, id: Int) -> InPhoto {
+  claim never uses Db.write except [place_alone]
+
   if not catalog.is_merged(edit tx, catalog.scan(edit tx, id)) {
     fail error.conflict("that scan isn't merged", code: "not_merged")
   }
 
-  photo_id = error.found(tx.execute_one<Int>("""
+  InPhoto { photo_id: place_alone(organizer, edit tx, id) }
+}
+
+// Returns the scan's new photo's id.
+fn place_alone(organizer: Organizer, edit tx: Tx, id: Int) -> Int {
+  error.found(tx.execute_one<Int>("""
     update {access.scans_to_place(organizer)}
     set photo_id = default, quarter_turns = 0, x = 0, y = 0 where id = {id} returning photo_id
     """))
-
-  InPhoto { photo_id }
 }
