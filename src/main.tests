@@ -2,11 +2,12 @@
 import keys
 import sql
 import server/access_test { Customer }
-import server/scenarios { kill, start }
+import server/scenarios { anonymous, kill, start }
 import server/test_db
+import server/two_worlds
 import ./family {
   Area, area_json, draw, enrolled, enter_scan, faces_in, merged, organizer, photos_of, server_keys,
-  vote_for, with_server,
+  vote_for, with_server, with_token,
 }
 
 with scenarios
@@ -211,4 +212,37 @@ fn set_up_family(name: Str) -> Customer {
 test "strangers are kept out, only the organizer merges, and nobody changes another's names" {
   set_time_limit(5m)
   access_test.run(with_server, set_up_family, [:shared("/*")], read_rows: test_db.rows)
+}
+
+// ## Secrets
+
+test "a stranger can't tell what's in the catalog" {
+  set_time_limit(5m)
+  two_worlds.run(with_server, worlds => {
+    ann = enrolled("Ann")
+    former = enrolled("Bo")
+    expect organizer().post("/cousins/3/token", "").status() == 201
+    _ = worlds.secretly(
+      owner: ann,
+      outsiders: [anonymous(), with_token("eve", "a guess"), former],
+      () => {
+        scan = enter_scan(ann)
+        _ = draw(ann, scan, spots[0], "Rose")
+        ann.post("/scans/{scan}/boxes", `{"x":300,"y":0,"width":9,"height":9,"name":"Walter"}`)
+      },
+    )
+    worlds.also_get(["/together?first=Rose&second=Walter"])
+  })
+}
+
+test "nothing that a cousin is sent depends on another's token" {
+  set_time_limit(5m)
+  two_worlds.run(with_server, worlds => {
+    (ann, bo) = (enrolled("Ann"), enrolled("Bo"))
+    scan = enter_scan(ann)
+    _ = draw(ann, scan, spots[0], "Rose")
+    _ = draw(ann, scan, spots[1], "Walter")
+    _ = worlds.secretly(owner: ann, outsiders: [bo], () => organizer().post("/cousins/2/token", ""))
+    worlds.also_get(["/together?first=Rose&second=Walter"])
+  })
 }
