@@ -34,6 +34,7 @@
 - Two boxes around one face on the same scan are two faces. To disagree, vote on the box that's there.
 - A face is placed in the shared frame by its oldest box. A scan shows its own box if it has one, and
   otherwise the oldest that reaches it, which isn't trimmed to the scan's edge.
-- If two boxes match a third equally well, to a millionth, the older one is combined with it.
+- If two boxes match a third equally well, to a millionth, the older one is combined with it. Of
+  any two pairs that tie, the one that was complete first goes first.
 - A name with a minority of the votes, or none, is still found by a search.
 - Names are listed by their votes, and then by their spelling.

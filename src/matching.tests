@@ -1,3 +1,5 @@
+import ./plain
+
 // A box in a row of boxes that are all 10 pixels high.
 fn mark(scan_id: Int, x: Int, width: geometry.Length = 30) -> Mark {
   Mark { scan_id, rect: Rect { x, y: 0, width, height: 10 } }
@@ -58,4 +60,36 @@ test "the rule agrees with counting pixels" (a: SmallRect, b: SmallRect) {
   (shared, covered) = (a.pixels().intersection(b.pixels()), a.pixels().union(b.pixels()))
   expect can_combine(Mark { scan_id: 1, rect: a.rect() }, Mark { scan_id: 2, rect: b.rect() })
     == (2 * shared.size >= covered.size)
+}
+
+// Boxes this close together often tie, form chains, and could join either of two faces.
+type ScanId = Int where 1 <= it <= 4
+type Nudge = Int where 0 <= it <= 3
+data Crowded { scan_id: ScanId, x: Nudge, is_lower: Bool, is_wider: Bool }
+type Crowd = List<Crowded> where it.size <= 8
+
+test "the closest boxes are combined first, as a plain search has it" (crowd: Crowd) {
+  marks = crowd.map(box => Mark {
+    scan_id: box.scan_id,
+    rect: Rect {
+      x: box.x,
+      y: if box.is_lower { 1 } else { 0 },
+      width: if box.is_wider { 7 } else { 6 },
+      height: 5,
+    },
+  })
+
+  patches = marks.map(each => plain.Patch {
+    scan: each.scan_id,
+    pixels: plain.pixels_in((each.rect.x, each.rect.y, each.rect.width, each.rect.height)),
+  })
+
+  expect groups(marks) == plain.faces_of(patches)
+}
+
+test "of two boxes that match a third equally, the older gets it, whenever the third was drawn" {
+  (left, right, third) = (mark(1, 0), mark(1, 12), mark(2, 6))
+  expect groups([third, right, left]) == [[0, 1], [2]]
+  expect groups([right, third, left]) == [[0, 1], [2]]
+  expect groups([right, left, third]) == [[0, 2], [1]]
 }

@@ -1,0 +1,48 @@
+// Slow, obvious versions of the geometry and the matching, which work a pixel at a time. They're
+// written from README.md and NOTES.md, and call none of the program's code.
+
+// A box's x, y, width and height.
+pub type Area = (Int, Int, Int, Int)
+pub type Pixels = Set<(Int, Int)>
+
+pub fn pixels_in(area: Area) -> Pixels {
+  var pixels = Pixels()
+  for x in area.0..area.0 + area.2 {
+    for y in area.1..area.1 + area.3 { pixels.add((x, y)) }
+  }
+
+  pixels
+}
+
+// `pixels` are in the shared frame.
+pub data Patch { scan: Int, pixels: Pixels }
+
+// The part of their pixels that two boxes share, in millionths.
+fn closeness(a: Patch, b: Patch) -> Int {
+  a.pixels.intersection(b.pixels).size * 1_000_000 / a.pixels.union(b.pixels).size
+}
+
+fn fit(a: Patch, b: Patch) -> Bool { a.scan != b.scan and closeness(a, b) >= 500_000 }
+
+// Returns the positions of each face's boxes, given the boxes from oldest to newest. It keeps
+// joining the faces of the two closest boxes, among those whose faces can still be joined.
+pub fn faces_of(boxes: [Patch]) -> List<List<Int>> {
+  positions = List.filled_by(boxes.size, at => Int(at))
+  var face_of = copy positions
+  loop {
+    var choices = List<(Int, Int, Int)>()
+    for newer in positions {
+      for older in 0..newer {
+        both =
+          positions.filter(at => face_of[at] == face_of[older] or face_of[at] == face_of[newer])
+        if face_of[older] != face_of[newer]
+            and both.all(i => both.all(j => i == j or fit(boxes[i], boxes[j]))) {
+          choices.push((-closeness(boxes[older], boxes[newer]), newer, older))
+        }
+      }
+    }
+
+    (_, newer, older) = choices.min() else return positions.group_by(at => face_of[at]).values()
+    face_of = face_of.map(face => if face == face_of[newer] { face_of[older] } else { face })
+  }
+}
