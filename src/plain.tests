@@ -14,6 +14,43 @@ pub fn pixels_in(area: Area) -> Pixels {
   pixels
 }
 
+pub fn area_around(pixels: Pixels) -> Area {
+  (left, top) = pixels.keys().min() else panic("a box has a pixel")
+  (right, bottom) = pixels.keys().max() else panic("a box has a pixel")
+  (left, top, right - left + 1, bottom - top + 1)
+}
+
+// A scan's own width and height, and how a merge has laid it in the shared frame.
+pub data Layout { width: Int, height: Int, turns: Int = 0, x: Int = 0, y: Int = 0 }
+
+pub fn Layout.in_frame(self, on_scan: Area) -> Pixels {
+  Set.of(pixels_in(on_scan).keys().map(pixel => {
+    var at = pixel, sides = (@width, @height)
+    for _ in 0..@turns {
+      at = (sides.1 - 1 - at.1, at.0)
+      sides = (sides.1, sides.0)
+    }
+
+    (at.0 + @x, at.1 + @y)
+  }))
+}
+
+pub fn Layout.on_scan(self, in_frame: Pixels) -> Area {
+  area_around(Set.of(in_frame.keys().map(pixel => {
+    var at = (pixel.0 - @x, pixel.1 - @y)
+    var sides = if @turns % 2 == 0 { (@width, @height) } else { (@height, @width) }
+    for _ in 0..@turns {
+      at = (at.1, sides.0 - 1 - at.0)
+      sides = (sides.1, sides.0)
+    }
+
+    at
+  })))
+}
+
+// The pixels of the shared frame that the scan has.
+pub fn Layout.covered(self) -> Pixels { @in_frame((0, 0, @width, @height)) }
+
 // `pixels` are in the shared frame.
 pub data Patch { scan: Int, pixels: Pixels }
 

@@ -1,0 +1,118 @@
+// A plain model of the whole catalog, which says what each reply and each saved name should be.
+// regrouping.tests runs it beside the server.
+import ./geometry { Rect }
+import ./plain { Area, Layout, Patch, Pixels }
+import ./views { BoxView, FaceOnScan, FaceView, NameView, PhotoView, PlacedScan, ScanView }
+
+pub type Relative = ann | bo
+pub type Person = lily | rose | walter
+
+pub data Scan { id: Int, photo: Int, layout: Layout }
+
+// `area` is in the scan's own pixels.
+pub data Drawn { id: Int, scan: Int, by: Relative, area: Area }
+pub data Said { box: Int, by: Relative, person: Person }
+
+// Each list is oldest first. Scans are never deleted, so their ids count from 1.
+pub data Model { scans: List<Scan> = [], boxes: List<Drawn> = [], said: List<Said> = [] }
+
+pub fn Model.scan(self, id: Int) -> Scan { @scans[id - 1] }
+
+pub fn Model.photos(self) -> List<Int> { Set.of(@scans.map(scan => scan.photo)).keys().sorted() }
+
+pub fn Model.scans_in(self, photo: Int) -> List<Scan> { @scans.filter(scan => scan.photo == photo) }
+
+fn Model.pixels(self, box: Drawn) -> Pixels { @scan(box.scan).layout.in_frame(box.area) }
+
+// The boxes of each face.
+fn Model.faces(self, photo: Int) -> List<List<Drawn>> {
+  boxes = @boxes.filter(box => @scan(box.scan).photo == photo)
+  plain.faces_of(boxes.map(box => Patch { scan: box.scan, pixels: @pixels(box) }))
+    .map(face => face.map(at => boxes[at]))
+}
+
+// The ids of all the boxes of this box's face.
+pub fn Model.face_with(self, box: Drawn) -> List<Int> {
+  face =
+    @faces(@scan(box.scan).photo).first_where(each => each.has(box)) else panic("it has a face")
+  face.map(each => each.id)
+}
+
+fn Model.about(self, face: [Drawn]) -> List<Said> {
+  @said.filter(each => face.any(box => box.id == each.box))
+}
+
+fn Model.is_called(self, face: [Drawn], person: Person) -> Bool {
+  @about(face).any(each => each.person == person)
+}
+
+fn Model.names(self, face: [Drawn]) -> List<NameView> {
+  said = @about(face)
+  names = Person.all.filter(person => @is_called(face, person)).map(person => {
+    givers = Relative.all.filter(by => said.any(each => each.by == by and each.person == person))
+    voters = givers.filter(by => said.last_where(each => each.by == by)?.person == person)
+    NameView {
+      name: person.name,
+      votes: voters.size,
+      voters: voters.map(by => "{by.name}"),
+      earlier: givers.filter(by => not voters.has(by)).map(by => "{by.name}"),
+    }
+  })
+
+  names.sorted_by(each => -each.votes)
+}
+
+fn rect(area: Area) -> Rect { Rect { x: area.0, y: area.1, width: area.2, height: area.3 } }
+
+fn Model.face_view(self, face: [Drawn]) -> FaceView {
+  FaceView {
+    rect: rect(plain.area_around(@pixels(face[0]))),
+    boxes: face.map(box => BoxView { id: box.id, scan_id: box.scan, rect: rect(box.area) }),
+    names: @names(face),
+    disputed: @names(face).size > 1,
+  }
+}
+
+pub fn Model.photo_view(self, photo: Int) -> PhotoView {
+  scans = @scans_in(photo).map(scan => {
+    Layout { width, height, turns, x, y } = scan.layout
+    PlacedScan { id: scan.id, title: "", width, height, quarter_turns: turns, x, y }
+  })
+
+  PhotoView { id: photo, scans, faces: @faces(photo).map(face => @face_view(face)) }
+}
+
+pub fn Model.scan_view(self, scan: Scan) -> ScanView {
+  Scan { id, photo, layout } = scan
+  covered = layout.covered()
+  faces = @faces(photo).filter_map(face => {
+    own = face.first_where(box => box.scan == id)
+    box = try (own else face.first_where(each => covered.has_any(@pixels(each))))
+    FaceOnScan {
+      rect: rect(layout.on_scan(@pixels(box))),
+      box_id: box.id,
+      carried: own is none,
+      cut_off: not covered.has_all(@pixels(box)),
+      names: @names(face),
+      disputed: @names(face).size > 1,
+    }
+  })
+
+  ScanView { id, photo_id: photo, title: "", width: layout.width, height: layout.height, faces }
+}
+
+pub data Sighting { photo_id: Int, disputed: Bool, faces: List<FaceView> }
+
+pub fn Model.sightings(self, first: Person, second: Person) -> List<Sighting> {
+  @photos().filter_map(photo_id => {
+    named = @faces(photo_id).filter(face => @is_called(face, first) or @is_called(face, second))
+    if not named.any(
+      a => named.any(b => a != b and @is_called(a, first) and @is_called(b, second))
+    ) {
+      return none
+    }
+
+    faces = named.map(face => @face_view(face))
+    Sighting { photo_id, disputed: faces.any(face => face.disputed), faces }
+  })
+}

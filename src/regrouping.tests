@@ -1,0 +1,266 @@
+// Runs the server beside the model on a crowded print, where drawing or deleting a box, or moving a
+// scan by a pixel, takes boxes and their names from one face to another.
+import json { Json }
+import keys
+import server/scenarios { TestClient, kill, start }
+import server/test_db
+import ./family {
+  area_json, draw, enrolled, enter_scan, faces_in, merged, organizer, server_keys, vote_for,
+  with_server,
+}
+import ./model { Drawn, Model, Person, Relative, Said, Scan, Sighting }
+import ./plain { Layout }
+import ./views { PhotoView, ScanView }
+
+with scenarios
+with keys.Keys, keys.KeyChecks = server_keys()
+
+// How each scan really lies on the print, which is 16 by 8. They have its columns 0 to 15, 1 to 15,
+// 0 to 8 and 3 to 15.
+const true_layouts: List<Layout> = [
+  Layout { width: 16, height: 8 },
+  Layout { width: 6, height: 15, turns: 1, x: 1, y: 1 },
+  Layout { width: 9, height: 5, turns: 2, x: 0, y: 2 },
+  Layout { width: 7, height: 13, turns: 3, x: 3, y: 0 },
+]
+
+type ScanId = Int where 1 <= it <= 4
+
+// Where a box starts on the print. Each is 6 wide, so two overlap enough if they're within 2.
+type Column = Int where 0 <= it <= 9
+
+// Counts round the boxes that there are, from the oldest.
+type Nth = Int where 0 <= it <= 11
+
+// How many columns the organizer is out by.
+type Slip = Int where -3 <= it <= 3
+
+type Action =
+  | draw(Relative, ScanId, Column, Person?)
+  | delete(Relative, Nth)
+  | vote(Relative, Nth, Person)
+  | withdraw(Relative, Nth)
+  | merge(ScanId, ScanId)
+  | shift(ScanId, Slip)
+  | turn(ScanId)
+  | detach(ScanId)
+  | crash
+
+// Each of these methods takes its step in both the model and the server.
+type Both { model: Model, clients: List<TestClient> }
+
+fn Both.new() -> Both {
+  clients = Relative.all.map(each => enrolled(each.name))
+  scans = true_layouts.map(layout => {
+    id = enter_scan(clients[0], layout.width, layout.height)
+    Scan { id, photo: id, layout: Layout { width: layout.width, height: layout.height } }
+  })
+
+  Both { model: Model { scans }, clients }
+}
+
+fn Both.draw_box(edit self, by: Relative, scan: ScanId, column: Column, name: Person?) {
+  pixels = plain.pixels_in((column, 2, 6, 4))
+  area = true_layouts[scan - 1].on_scan(pixels)
+  if not true_layouts[scan - 1].covered().has_all(pixels) {
+    expect @clients[Int(by)].post("/scans/{scan}/boxes", area_json(area)).status() == 400
+    return
+  }
+
+  id = draw(@clients[Int(by)], scan, area, name.map(person => person.name))
+  @model.boxes.push(Drawn { id, scan, by, area })
+  if name is some(person) { @model.said.push(Said { box: id, by, person }) }
+}
+
+fn Both.delete_box(edit self, by: Relative, box: Drawn) {
+  status = @clients[Int(by)].delete("/boxes/{box.id}").status()
+  if box.by != by {
+    expect status == 403
+  } else if @model.said.any(each => each.box == box.id and each.by != by) {
+    expect status == 409
+  } else {
+    expect status == 204
+    @model.boxes.retain(each => each != box)
+    @model.said.retain(each => each.box != box.id)
+  }
+}
+
+fn Both.vote(edit self, by: Relative, box: Drawn, person: Person) {
+  vote_for(@clients[Int(by)], box.id, person.name)
+  face = @model.face_with(box)
+  @model.said.retain(each => {
+    each.by != by or not face.has(each.box) or (each.person == person and each.box != box.id)
+  })
+
+  @model.said.push(Said { box: box.id, by, person })
+}
+
+fn Both.withdraw(edit self, by: Relative, box: Drawn) {
+  expect @clients[Int(by)].delete("/boxes/{box.id}/vote").status() == 204
+  face = @model.face_with(box)
+  @model.said.retain(each => each.by != by or not face.has(each.box))
+}
+
+// Merges the two scans' photos, with each scan where the model has it.
+fn Both.send_merge(edit self, a: ScanId, b: ScanId) {
+  photos = [@model.scan(a).photo, @model.scan(b).photo]
+  scans = @model.scans.filter(scan => photos.has(scan.photo))
+  photo = merged(scans.map(scan => (scan.id, scan.layout.turns, scan.layout.x, scan.layout.y)))
+  expect photo == min(photos[0], photos[1])
+  for scan in scans { @model.scans[scan.id - 1].photo = photo }
+}
+
+fn Both.detach(edit self, id: ScanId) {
+  reply = organizer().post("/scans/{id}/detach", "")
+  Scan { photo, layout, .. } = @model.scan(id)
+  if @model.scans_in(photo).size == 1 {
+    expect reply.status() == 409
+    return
+  }
+
+  expect not @model.photos().has(reply.int_at("photo_id"))
+  @model.scans[id - 1] = Scan {
+    id,
+    photo: reply.int_at("photo_id"),
+    layout: Layout { width: layout.width, height: layout.height },
+  }
+}
+
+fn Both.nth_box(self, nth: Nth) -> Drawn? {
+  if @model.boxes.is_empty() { none } else { @model.boxes[nth % @model.boxes.size] }
+}
+
+fn Both.apply(edit self, action: Action) {
+  match action {
+    :draw(by, scan, column, name) => @draw_box(by, scan, column, name)
+    :delete(by, nth) => @delete_box(by, @nth_box(nth) else return)
+    :vote(by, nth, person) => @vote(by, @nth_box(nth) else return, person)
+    :withdraw(by, nth) => @withdraw(by, @nth_box(nth) else return)
+    :merge(a, b) => {
+      for id in [a, b] { @model.scans[id - 1].layout = true_layouts[id - 1] }
+      @send_merge(a, b)
+    }
+    :shift(id, slip) => {
+      right = true_layouts[id - 1]
+      @model.scans[id - 1].layout = Layout { ..right, x: right.x + slip }
+      @send_merge(id, id)
+    }
+    :turn(id) => {
+      edit layout = @model.scans[id - 1].layout
+      layout.turns = (layout.turns + 1) % 4
+      @send_merge(id, id)
+    }
+    :detach(id) => @detach(id)
+    :crash => {
+      kill()
+      start([])
+    }
+  }
+}
+
+data Found is Json { items: List<Sighting> }
+
+// Compares the saved names, and every photo, scan and search.
+fn Both.compare(self) {
+  saved = test_db.rows("""
+    select box_id, cousin.name, tag.name from tag join cousin on cousin.id = cousin_id order by tag.id
+    """)
+  expect saved.map(row => row.map(value => value else "null").join(" "))
+    == @model.said.map(each => "{each.box} {each.by.name} {each.person.name}")
+
+  reader = @clients[1]
+  for photo in @model.photos() {
+    expect json.decode<PhotoView>(reader.get("/photos/{photo}").body) == @model.photo_view(photo)
+  }
+
+  for scan in @model.scans {
+    expect json.decode<ScanView>(reader.get("/scans/{scan.id}").body) == @model.scan_view(scan)
+  }
+
+  for (first, second) in [(Person.lily, Person.rose), (:rose, :walter), (:walter, :lily)] {
+    reply = reader.get("/together?first={first.name}&second={second.name}")
+    expect json.decode<Found>(reply.body).items == @model.sightings(first, second)
+  }
+}
+
+fn Both.play(edit self, actions: [Action]) {
+  for action in actions {
+    @apply(action)
+    @compare()
+  }
+}
+
+// Three scans are merged. Box 3 is as close to box 1 as it is to box 2, and box 4 is in the same
+// place as 3 on the scan that isn't merged yet. The narrow scan has none of box 5.
+fn crowded_print() -> Both {
+  var both = Both.new()
+  opening: List<Action> = [
+    :draw(:ann, 1, 1, :rose),
+    :draw(:bo, 1, 5, :walter),
+    :draw(:bo, 2, 3, :lily),
+    :draw(:ann, 4, 3, :walter),
+    :draw(:ann, 2, 9, none),
+    :merge(1, 2),
+    :merge(1, 3),
+  ]
+
+  for action in opening { both.apply(action) }
+  both.compare()
+  expect faces_in(1) == ["1+3: lily(bo) rose(ann) disputed", "2: walter(bo)", "5:"]
+  both
+}
+
+type Actions = List<Action> where it.size <= 12
+
+test "the server agrees with the model as boxes move between faces" (actions: Actions) {
+  set_time_limit(5m)
+  with_server(() => {
+    var both = crowded_print()
+    both.play(actions)
+  })
+}
+
+test "a closer box takes another's place in a face, until it's deleted" {
+  with_server(() => {
+    var both = crowded_print()
+    both.play([:draw(:bo, 2, 1, :rose)])
+    expect faces_in(1) == ["1+6: rose(ann bo)", "2+3: lily(bo) walter(~bo) disputed", "5:"]
+
+    both.play([:delete(:bo, 5)])
+    expect faces_in(1) == ["1+3: lily(bo) rose(ann) disputed", "2: walter(bo)", "5:"]
+  })
+}
+
+test "deleting a box frees the one that it was combined with, which keeps its name" {
+  with_server(() => {
+    var both = crowded_print()
+    both.play([:delete(:bo, 0), :vote(:bo, 0, :lily), :delete(:ann, 0), :withdraw(:bo, 0)])
+    expect faces_in(1) == ["1+3: rose(ann)", "2: walter(bo)", "5:"]
+
+    both.play([:vote(:ann, 2, :lily), :delete(:ann, 0)])
+    expect faces_in(1) == ["2+3: lily(ann) walter(bo) disputed", "5:"]
+  })
+}
+
+test "correcting a placement moves a name to the next face, and a vote there leaves the first alone" {
+  with_server(() => {
+    var both = crowded_print()
+    both.play([:shift(2, 1)])
+    expect faces_in(1) == ["1: rose(ann)", "2+3: lily(bo) walter(~bo) disputed", "5:"]
+
+    both.play([:vote(:ann, 2, :walter), :turn(2), :crash, :shift(2, 0)])
+    expect faces_in(1) == ["1+3: lily(bo) walter(ann) rose(~ann) disputed", "2: walter(bo)", "5:"]
+  })
+}
+
+test "a vote on one box of a face counts for them all, and stays with that box when they part" {
+  with_server(() => {
+    var both = crowded_print()
+    both.play([:merge(1, 4)])
+    expect faces_in(1) == ["1+3+4: lily(bo) walter(ann) rose(~ann) disputed", "2: walter(bo)", "5:"]
+
+    both.play([:vote(:ann, 0, :walter), :detach(1), :draw(:ann, 3, 4, :rose), :detach(1)])
+    expect faces_in(1) == ["3+4: lily(bo) walter(ann) disputed", "5:"]
+    expect faces_in(both.model.scan(1).photo) == ["1: walter(ann)", "2: walter(bo)"]
+  })
+}
