@@ -138,3 +138,17 @@ test "if a box is named and deleted at once, only one of those succeeds" {
     }
   })
 }
+
+// These write different rows, so no unique index keeps them apart.
+test "a cousin who votes on two boxes of a face at once is left with one name" {
+  set_time_limit(2m)
+  with_server(() => {
+    ann = enrolled("Ann")
+    scans = [enter_scan(ann), enter_scan(ann)]
+    boxes = scans.map(scan => draw(ann, scan, (0, 0, 50, 50)))
+    photo = family.stacked(scans)
+    names = ["Rose", "Lily"]
+    _ = simulate(only: [], () => tasks.map_index(2, i => vote_for(ann, boxes[i], names[i])))
+    expect faces_in(photo) == ["1+2: Rose(Ann)"] or faces_in(photo) == ["1+2: Lily(Ann)"]
+  })
+}
