@@ -28,6 +28,12 @@ fn list_together(
   paging: owned.Wanted<25>,
 ) -> Page<Sighting> {
   // Of the photos that it reads, it lists just those that show both people.
+  claim if succeeds {
+    after catalog.photo(_, _) returned photo {
+      any sighting(given, _, _) returned _ { identical(given, photo) }
+    }
+  }
+
   claim before sighting(_, one, other) {
     one == names.key(people.first) and other == names.key(people.second)
   }
