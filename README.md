@@ -78,21 +78,49 @@ under `earlier`.
 
 ## What's proved, and what's tested
 
-Proved for all inputs, of the functions that work out a photo:
+**Proved, from a photo's rows to its reply.** These start from whichever rows the SQL returned, and
+hold however the scans are placed. They say nothing of a request that panics or runs out of time.
 - A box that's moved to the shared frame covers the same pixels of the print, and comes back with
-  exactly the same coordinates (src/geometry.stet).
+  exactly the same coordinates (src/geometry.stet). A photo's reply has every box, exactly as it was
+  drawn (src/promises.stet).
 - Every two boxes of a face are on different scans and overlap enough. Matching leaves two faces apart
   only if joining them would break that (src/matching.stet). Every box is in a face, and none is
-  repeated (src/faces.stet).
-- Each cousin who named a face has exactly one vote on it, for their latest name. Every name on any of
-  its boxes is listed with who gave it, and no other name is (src/votes.stet, src/faces.stet).
+  repeated (src/faces.stet, src/catalog.stet).
+- Each cousin who named a face has exactly one vote on it, for their latest name, and `votes` counts
+  those (src/votes.stet, src/faces.stet, src/views.stet).
+- Every name on any of a face's boxes is listed with who gave it, even if it has no votes, and no other
+  name is. A cousin is listed only under a name that they gave that face, and never in both its `voters`
+  and its `earlier`. The face is marked as disputed exactly when it has two names or more (the same
+  files, and src/promises.stet).
+- A scan's reply has just the faces that have a box on it, or one that reaches a pixel of it. Each is
+  in the scan's own pixels, with all of its names (src/views.stet).
 - Two people count as together exactly when they're named on two different faces, and as disputed
-  exactly when a face with either name has another too (src/faces.stet).
+  exactly when a face with either name has another too (src/faces.stet). Of the photos that a search
+  reads, it lists just those, marked that way (src/search.stet). Finding the photos to read is only
+  tested.
+- The JSON of a photo or a scan leaves none of that out (src/promises.stet).
 
-Only tested, mostly by running the server on Postgres, and against a plain model:
-- Reading and saving rows, finding the photos to search, paging, and writing the JSON.
-- That the closest boxes are combined first, and which spellings are the same name.
-- Who may do what, the limits, requests that race, and merges that are cut short by a failure.
+**Proved, or checked by the compiler, of the routes** (src/main.stet, src/merges.stet). These say which
+functions and tables a route can use, and not what its SQL does with them.
+- Merging and detaching each write by one statement, on the table of scans. Neither can write a name
+  tag or a box. Only drawing, deleting a box, voting and withdrawing a vote can.
+- Every route but `/healthz` asks for a token, and merging and detaching ask for the organizer's role.
+  Telling whose token it is is only tested.
 
-The compiler checks that only src/boxes.stet can write name tags, so a merge can't. At run time, each
-such write is limited to the caller's own tags.
+**Checked at run time**
+- Postgres refuses to commit a transaction that both updates a scan and deletes a name tag, or one that
+  updates a tag or a box (src/database.stet). So no merge can discard a saved name, even one made by hand.
+- Each write to the tags is limited to the caller's own, and a cousin has at most one on each box.
+
+**Only tested,** mostly by running the server on Postgres:
+- What the SQL reads and saves, including which names a vote replaces and where a merge puts each scan.
+  A plain model follows the server as boxes are drawn and deleted, and scans are merged, corrected and
+  detached. After each step it's compared with the saved names, and with every photo, scan and search
+  (src/regrouping.tests).
+- That the closest boxes are combined first, how ties go, and that a face's oldest box comes first.
+- Which spellings are the same name, paging, and the lists of photos, scans, people and cousins.
+- Who may do the rest, the limits, requests that race, and merges that are cut short by a failure.
+- That no reply tells a stranger anything of the catalog, or a cousin anything of another's token.
+
+To run all of it: `stet prove --thorough`, and then `stet test --thorough --scripts`. The script needs
+psql. It also needs `--thorough`, since the quicker build is too slow for the largest photo.
