@@ -102,14 +102,14 @@ hold however the scans are placed. They say nothing of a request that panics or 
 
 **Proved, or checked by the compiler, of the routes** (src/main.stet, src/merges.stet). These say which
 functions and tables a route can use, and not what its SQL does with them.
-- Merging and detaching each write by one statement, on the table of scans. Neither can write a name
+- Merging and detaching write only by the statements that place a scan. Neither can write a name
   tag or a box. Only drawing, deleting a box, voting and withdrawing a vote can.
 - Every route but `/healthz` asks for a token, and merging and detaching ask for the organizer's role.
   Telling whose token it is is only tested.
 
 **Checked at run time**
 - Postgres refuses to commit a transaction that both updates a scan and deletes a name tag, or one that
-  updates a tag or a box (src/database.stet). So no merge can discard a saved name, even one made by hand.
+  updates a tag or a box (src/database.stet). That goes for psql and other programs too.
 - Each write to the tags is limited to the caller's own, and a cousin has at most one on each box.
 
 **Only tested,** mostly by running the server on Postgres:
