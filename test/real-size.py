@@ -38,6 +38,11 @@ def wait_for(server):
     raise AssertionError("the server didn't start")
 
 
+def run_sql(statements):
+    """Adds rows that would take minutes through the API."""
+    subprocess.run(["psql", os.environ["DATABASE_URL"], "-q", "-v", "ON_ERROR_STOP=1", "-c", statements], check=True)
+
+
 def layout(scans):
     return {"scans": [{"id": scan, "quarter_turns": 0, "x": 0, "y": 0} for scan in scans]}
 
@@ -66,8 +71,7 @@ def largest_photo():
     new_scan = {"title": "𝄞" * 200, "width": most, "height": most}
     scans = [call(ORGANIZER, "POST", "/scans", new_scan)["id"] for _ in range(50)]
 
-    # Through the API, this would take minutes.
-    subprocess.run(["psql", os.environ["DATABASE_URL"], "-q", "-v", "ON_ERROR_STOP=1", "-c", f"""
+    run_sql(f"""
         insert into box (scan_id, cousin_id, x, y, width, height)
         select {scans[0]} + n % 50, 1, n * 7919 % 90001, n * 104729 % 90007, 900000, 900000
         from generate_series(1, 1999) n;
@@ -75,7 +79,7 @@ def largest_photo():
         select box.id, cousin, name, name from box, generate_series(2, 11) cousin,
           lateral (select rpad(box.id || '.' || cousin, 100, '𝄞') as name) named
         where scan_id >= {scans[0]}
-        """], check=True)
+        """)
 
     photo = timed(ORGANIZER, "POST", "/merges", layout(scans))["photo_id"]
     last = {"x": 0, "y": 0, "width": most, "height": most, "name": "Rose"}
@@ -94,12 +98,33 @@ def largest_photo():
     timed(ORGANIZER, "POST", f"/scans/{scans[1]}/detach")
 
 
+def faces_of_row(lefts):
+    """Reads a new photo of 50 scans. Each has 40 boxes, 1,000 pixels wide, that start at its x in `lefts`."""
+    scans = [call(ORGANIZER, "POST", "/scans", {"width": 2000, "height": 100})["id"] for _ in lefts]
+    run_sql(f"""
+        insert into box (scan_id, cousin_id, x, y, width, height)
+        select scan, 1, x, 0, 1000, 100 from generate_series(1, 40) n, unnest(array{scans}, array{lefts}) laid(scan, x)
+        order by n, scan
+        """)
+
+    photo = call(ORGANIZER, "POST", "/merges", layout(scans))["photo_id"]
+    return timed(ORGANIZER, "GET", f"/photos/{photo}")["faces"]
+
+
+def faces_that_nearly_join():
+    """Each face on the left fits each on the right, but for the last box of each."""
+    faces = faces_of_row([20] * 24 + [0] + [320] * 24 + [340])
+    assert [len(face["boxes"]) for face in faces] == [25] * 80
+    timed(ORGANIZER, "PUT", f"/boxes/{faces[0]['boxes'][0]['id']}/vote", {"name": "Otto"})
+
+
 def main():
     server = subprocess.Popen([os.environ["PROGRAM"]], env={**os.environ, "ORGANIZER_TOKEN": ORGANIZER})
     try:
         wait_for(server)
         cousins_at_once()
         largest_photo()
+        faces_that_nearly_join()
     finally:
         server.terminate()
         server.wait()
