@@ -122,6 +122,9 @@ pub spec fn are_kept_apart(marks: [Mark], face_of: [Size], a: Int, b: Int) -> Bo
 pub fn match_faces(marks: [Mark]) -> List<Size> {
   claim result.size == marks.size
 
+  // Boxes are only compared as their pairs are listed, so no layout has them compared over and over.
+  claim never uses Rect.shared_area except [ranked_pairs]
+
   // Boxes are combined only if the rule allows it.
   claim every i in 0..marks.size {
     every j in 0..marks.size {

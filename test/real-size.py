@@ -3,6 +3,7 @@
 import http.client
 import json
 import os
+import random
 import subprocess
 import time
 from concurrent.futures import ThreadPoolExecutor
@@ -118,6 +119,17 @@ def faces_that_nearly_join():
     timed(ORGANIZER, "PUT", f"/boxes/{faces[0]['boxes'][0]['id']}/vote", {"name": "Otto"})
 
 
+def crowded_faces():
+    """Two clusters of any sizes, just close enough to join, and a few strays that may keep them apart."""
+    draw = random.Random(1)
+    for _ in range(4):
+        on_left = draw.randint(10, 40)
+        lefts = [20] * on_left + [320] * (50 - on_left)
+        for at in draw.sample(range(50), draw.randint(0, 2)) + [on_left - 1, 49]:
+            lefts[at] += draw.randint(15, 20) * (-1 if at < on_left else 1)
+        assert sum(len(face["boxes"]) for face in faces_of_row(lefts)) == 2000
+
+
 def main():
     server = subprocess.Popen([os.environ["PROGRAM"]], env={**os.environ, "ORGANIZER_TOKEN": ORGANIZER})
     try:
@@ -125,6 +137,7 @@ def main():
         cousins_at_once()
         largest_photo()
         faces_that_nearly_join()
+        crowded_faces()
     finally:
         server.terminate()
         server.wait()
