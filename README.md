@@ -123,4 +123,4 @@ functions and tables a route can use, and not what its SQL does with them.
 - That no reply tells a stranger anything of the catalog, or a cousin anything of another's token.
 
 To run all of it: `stet prove --thorough`, and then `stet test --thorough --scripts`. The script needs
-psql. It also needs `--thorough`, since the quicker build is too slow for the largest photo.
+psql.

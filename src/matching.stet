@@ -36,20 +36,23 @@ fn closeness(a: Rect, b: Rect) -> Int {
 // Two positions in a list of marks.
 data Pair { first: Size, second: Size, closeness: Int }
 
+spec fn has_pair(pairs: [Pair], a: Int, b: Int) -> Bool {
+  any pair in pairs { pair.first == a and pair.second == b }
+}
+
 // Whether mark `second`'s pair with each mark before `end` is listed, if it may be combined.
 spec fn lists_pairs(pairs: [Pair], marks: [Mark], second: Int, end: Int) -> Bool {
   require 0 <= end <= second < marks.size
 
   every first in 0..end {
-    if may_combine(marks[first], marks[second]) {
-      any pair in pairs { pair.first == first and pair.second == second }
-    }
+    if may_combine(marks[first], marks[second]) { has_pair(pairs, first, second) }
   }
 }
 
 // Every pair that may be combined, closest first. Ties keep the order of the marks.
 fn ranked_pairs(marks: [Mark]) -> List<Pair> {
   claim every pair in result { pair.first < marks.size and pair.second < marks.size }
+  claim every pair in result { may_combine(marks[pair.first], marks[pair.second]) }
   claim every j in 0..marks.size { lists_pairs(result, marks, j, j) }
 
   var pairs = List<Pair>()
@@ -68,41 +71,66 @@ fn ranked_pairs(marks: [Mark]) -> List<Pair> {
   pairs
 }
 
-// Which face each mark is in, and which marks each face has. A face is numbered by one of its
-// marks.
-type Grouping { face_of: List<Size>, members: List<List<Size>> }
-  claim @members.size == @face_of.size
-  claim every mark, face in @face_of { face < @members.size and @members[face].has(mark) }
-  claim every face, marks in @members {
-    every mark in marks { mark < @face_of.size and @face_of[mark] == face }
-  }
+// Which face each mark is in, and for every two faces, whether they can be joined. A face is
+// numbered by one of its marks.
+type Grouping { face_of: List<Size>, can_join: List<List<Bool>> }
+  claim @can_join.size == @face_of.size
+  claim every row in @can_join { row.size == @face_of.size }
+  claim every face in @face_of { face < @face_of.size }
 
-fn Grouping.all_apart(count: Size) -> Grouping {
+// Each mark starts as a face of its own, which can join those that it's paired with.
+fn Grouping.all_apart(count: Size, pairs: [Pair]) -> Grouping {
+  proved require every pair in pairs { pair.first < count and pair.second < count }
   claim result.face_of.size == count and every mark, face in result.face_of { face == mark }
-
-  Grouping {
-    face_of: List.filled_by(count, mark => mark),
-    members: List.filled_by(count, mark => [mark]),
+  claim every a in 0..count {
+    every b in 0..count {
+      result.can_join[a][b] == (has_pair(pairs, a, b) or has_pair(pairs, b, a))
+    }
   }
+
+  var can_join = List.filled(count, List.filled(count, false))
+  for done, pair in pairs {
+    invariant can_join.size == count and every row in can_join { row.size == count }
+    invariant every a in 0..count {
+      every b in 0..count {
+        can_join[a][b] == (has_pair(pairs[..done], a, b) or has_pair(pairs[..done], b, a))
+      }
+    }
+
+    can_join[pair.first][pair.second] = true
+    can_join[pair.second][pair.first] = true
+  }
+
+  Grouping { face_of: List.filled_by(count, mark => mark), can_join }
 }
 
-fn Grouping.can_join(self, marks: [Mark], a: Size, b: Size) -> Bool {
-  require marks.size == @face_of.size and a < marks.size and b < marks.size
-  claim result == not are_kept_apart(marks, @face_of, a, b)
-
-  @members[a].all(i => @members[b].all(j => can_combine(marks[i], marks[j])))
-}
-
+// The joined face can only join those that both of its parts could.
 fn Grouping.join(edit self, kept: Size, absorbed: Size) {
-  require kept != absorbed and kept < @members.size and absorbed < @members.size
+  require kept != absorbed and kept < @face_of.size and absorbed < @face_of.size
   claim @face_of.size == old @face_of.size
   claim every mark, face in old @face_of {
     @face_of[mark] == if face == absorbed { kept } else { face }
   }
 
-  moved = replace(edit @members[absorbed], [])
-  for mark in moved { @face_of[mark] = kept }
-  @members[kept].extend(moved)
+  claim every a in 0..@face_of.size {
+    every b in 0..@face_of.size {
+      could = old @can_join
+      @can_join[a][b]
+        == if a == kept {
+          could[kept][b] and could[absorbed][b]
+        } else if b == kept {
+          could[kept][a] and could[absorbed][a]
+        } else {
+          could[a][b]
+        }
+    }
+  }
+
+  @face_of = @face_of.map(face => if face == absorbed { kept } else { face })
+  both =
+    List.filled_by(@face_of.size, other => @can_join[kept][other] and @can_join[absorbed][other])
+  for other, can in both { @can_join[other][kept] = can }
+  @can_join[kept] = both
 }
 
 // Whether face `a` has a box that may not be combined with one of face `b`'s.
@@ -122,7 +150,8 @@ pub spec fn are_kept_apart(marks: [Mark], face_of: [Size], a: Int, b: Int) -> Bo
 pub fn match_faces(marks: [Mark]) -> List<Size> {
   claim result.size == marks.size
 
-  // Boxes are only compared as their pairs are listed, so no layout has them compared over and over.
+  // Boxes are only compared as their pairs are listed, so no layout has them compared over and
+  // over.
   claim never uses Rect.shared_area except [ranked_pairs]
 
   // Boxes are combined only if the rule allows it.
@@ -139,13 +168,25 @@ pub fn match_faces(marks: [Mark]) -> List<Size> {
     }
   }
 
-  var grouping = Grouping.all_apart(marks.size)
   pairs = ranked_pairs(marks)
+  var grouping = Grouping.all_apart(marks.size, pairs)
   for done, pair in pairs {
     invariant grouping.face_of.size == marks.size
     invariant every i in 0..marks.size {
       every j in 0..marks.size {
         if i != j and grouping.face_of[i] == grouping.face_of[j] { may_combine(marks[i], marks[j]) }
+      }
+    }
+
+    invariant every i, a in grouping.face_of {
+      every j, b in grouping.face_of {
+        if a != b and grouping.can_join[a][b] { may_combine(marks[i], marks[j]) }
+      }
+    }
+
+    invariant every a in grouping.face_of {
+      every b in grouping.face_of {
+        a == b or grouping.can_join[a][b] or are_kept_apart(marks, grouping.face_of, a, b)
       }
     }
 
@@ -155,7 +196,7 @@ pub fn match_faces(marks: [Mark]) -> List<Size> {
     }
 
     (a, b) = (grouping.face_of[pair.first], grouping.face_of[pair.second])
-    if a != b and grouping.can_join(marks, a, b) { grouping.join(a, b) }
+    if a != b and grouping.can_join[a][b] { grouping.join(a, b) }
   }
 
   grouping.face_of

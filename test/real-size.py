@@ -125,7 +125,7 @@ def crowded_faces():
     for _ in range(4):
         on_left = draw.randint(10, 40)
         lefts = [20] * on_left + [320] * (50 - on_left)
-        for at in draw.sample(range(50), draw.randint(0, 2)) + [on_left - 1, 49]:
+        for at in sorted({on_left - 1, 49, *draw.sample(range(50), draw.randint(0, 2))}):
             lefts[at] += draw.randint(15, 20) * (-1 if at < on_left else 1)
         assert sum(len(face["boxes"]) for face in faces_of_row(lefts)) == 2000
 
