@@ -27,6 +27,9 @@ fn list_together(
   people: People,
   paging: owned.Wanted<25>,
 ) -> Page<Sighting> {
+  // However large the catalog is, one request only reads a little of it.
+  claim catalog.photo.calls.size <= 200
+
   // Of the photos that it reads, it lists just those that show both people.
   claim if succeeds {
     after catalog.photo(_, _) returned photo {

@@ -1,7 +1,8 @@
+import json
 import keys
 import server/scenarios { TestClient }
 import ./family {
-  draw, enrolled, enter_scan, photos_of, server_keys, stacked, vote_for, with_server,
+  draw, enrolled, enter_scan, photos_of, run_sql, server_keys, stacked, vote_for, with_server,
 }
 
 with scenarios
@@ -66,5 +67,53 @@ test "a search takes two different names" {
     for query in ["first=Rose", "first=Rose&second=ROSE", "first=Rose&second=%20"] {
       expect ann.get("/together?{query}").status() == 400
     }
+  })
+}
+
+// Adds photos of one scan each, whose every box is named by that many cousins, as Rose or Lily.
+fn add_photos(count: Int, boxes: Int, cousins: Int) {
+  run_sql("""
+    with scans as (
+      insert into scan (cousin_id, title, width, height)
+      select 1, '', 2000, 1 from generate_series(1, {count}::int) returning id
+    ), boxes as (
+      insert into box (scan_id, cousin_id, x, y, width, height)
+      select id, 1, n, 0, 1, 1 from scans, generate_series(1, {boxes}::int) n returning id
+    )
+    insert into tag (box_id, cousin_id, name, name_key)
+    select id, cousin, name, name from boxes, generate_series(1, {cousins}::int) cousin,
+      lateral (select case cousin when 1 then 'rose' else 'lily' end as name) given
+    """)
+}
+
+// The photos on each page of a search for Rose and Lily.
+fn pages() -> List<List<Int>> {
+  var found = List<List<Int>>(), after = ""
+  loop {
+    reply = family.organizer().get("/together?first=Rose&second=Lily&after={after}")
+    page = json.decode<Page<Sighting>>(reply.body)
+    found.push(page.items.map(item => item.photo_id))
+    after = page.next else return found
+  }
+}
+
+test "a page ends once it has read 200 photos, 2,000 boxes or 20,000 tags, and the next goes on" {
+  set_time_limit(2m)
+  cases: List<(Int, Int, Int, List<List<Int>>)> = [
+    (198, 1, 2, [[199, 200]]),
+    (199, 1, 2, [[200], [201]]),
+    (200, 1, 2, [[], [201, 202]]),
+    (2, 999, 2, [[1, 2, 3], [4]]),
+    (2, 1000, 2, [[1, 2], [3, 4]]),
+    (2, 100, 99, [[1, 2, 3, 4]]),
+    (2, 100, 100, [[1, 2], [3, 4]]),
+  ]
+
+  (count, boxes, cousins, expected) = cases[each(0..cases.size)]
+  with_server(() => {
+    run_sql("insert into cousin (name, name_key) select n, n from generate_series(2, 100) n")
+    add_photos(count, boxes, cousins)
+    add_photos(2, 2, 2)
+    expect pages() == expected
   })
 }
