@@ -59,6 +59,8 @@ Each takes a bearer token, and any body is JSON. The organizer can also do all t
 | Cousin | `GET /photos`, `/scans`, `/people`, `/cousins` | Lists those |
 
 A list has `items`, and a `next` to pass as `?after=` if there's more. `?limit=` makes pages shorter.
+A search's page also ends once it has read 200 photos, 2,000 boxes or 20,000 name tags. It may then be
+short or even empty, so go on until there's no `next`.
 A scan or a box that's sent again with the same `Idempotency-Key` header isn't added twice.
 `GET /healthz` needs no token.
 
@@ -96,8 +98,8 @@ hold however the scans are placed. They say nothing of a request that panics or 
   in the scan's own pixels, with all of its names (src/views.stet).
 - Two people count as together exactly when they're named on two different faces, and as disputed
   exactly when a face with either name has another too (src/faces.stet). Of the photos that a search
-  reads, it lists just those, marked that way (src/search.stet). Finding the photos to read is only
-  tested.
+  reads, it lists just those, marked that way, and one request reads at most 200 (src/search.stet).
+  Finding the photos to read is only tested.
 - The JSON of a photo or a scan leaves none of that out (src/promises.stet).
 
 **Proved, or checked by the compiler, of the routes** (src/main.stet, src/merges.stet). These say which

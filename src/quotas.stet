@@ -8,8 +8,8 @@ import ./catalog
 const max_scans_per_cousin = 20_000
 
 // Every read of a photo compares each pair of its boxes, so this also limits that work.
-const max_boxes_per_photo = 2000
-const max_tags_per_photo = 20_000
+pub const max_boxes_per_photo = 2000
+pub const max_tags_per_photo = 20_000
 
 // Call this after adding a scan. Its failure rolls that back.
 pub fn check_cousin(edit tx: Tx, cousin: Cousin) {

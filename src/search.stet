@@ -1,7 +1,6 @@
 // Finds the photos that show two people together.
 import error
 import json { Json }
-import sql { Row }
 import server/db { Page, Tx }
 import server/http
 import server/owned
@@ -10,6 +9,7 @@ import ./access { Cousin }
 import ./catalog
 import ./faces
 import ./names { Name }
+import ./quotas
 import ./views { FaceView }
 
 pub fn add_routes(edit router: http.Router<Text>) { router.query("GET /together", list_together) }
@@ -19,7 +19,24 @@ data People is http.Query { first: Name, second: Name }
 // `faces` has those with either name.
 data Sighting is Json { photo_id: Int, disputed: Bool, faces: List<FaceView> }
 
-data PhotoId is Row { photo_id: Int }
+const max_photos_read = 200
+
+// What one request has read so far.
+type Work { photos: Int = 0, boxes: Int = 0, tags: Int = 0 }
+
+fn Work.add(edit self, photo: catalog.Photo) {
+  @photos += 1
+  @boxes += photo.faces.sum(face => face.boxes.size)
+  @tags += photo.faces.sum(face => face.boxes.sum(box => box.tags.size))
+}
+
+// A page ends here even if it isn't full, so it never has more to match or to show than two of the
+// largest photos.
+fn Work.is_enough(self) -> Bool {
+  @photos >= max_photos_read
+    or @boxes >= quotas.max_boxes_per_photo
+    or @tags >= quotas.max_tags_per_photo
+}
 
 fn list_together(
   _: Cousin,
@@ -56,28 +73,37 @@ fn list_together(
     fail error.bad_request("name two different people", code: "same_person")
   }
 
-  // The database finds the photos that have both names. Some have them on just one face, so it can
-  // take several of its pages to fill one of ours.
-  with_both: sql.Rows<PhotoId> = """
-    select scan.photo_id from {access.tags()}
-    join {access.boxes()} on box.id = tag.box_id join {access.scans()} on scan.id = box.scan_id
-    where tag.name_key in ({first}, {second})
-    group by scan.photo_id having count(distinct tag.name_key) = 2
-    """
-
   wanted = paging.page()
-  var found = Page<Sighting> { items: [], next: wanted.after }
-  loop {
-    rest = db.PageRequest { after: found.next, limit: wanted.limit - found.items.size }
-    page = tx.page<PhotoId>(with_both, "photo_id", rest)
-    for each in page.items {
-      photo = catalog.photo(edit tx, each.photo_id)
-      if sighting(photo, first, second) is some(seen) { found.items.push(seen) }
+  after =
+    error.check_field("after", (wanted.after else "0").to_int(), "has to be an earlier page's next")
+  ids = with_both_names(edit tx, first, second, after)
+
+  var items = List<Sighting>(), work = Work {}
+  for done, id in ids {
+    invariant catalog.photo.calls.size == work.photos and work.photos <= max_photos_read
+
+    if items.size == wanted.limit or work.is_enough() {
+      return Page { items, next: "{ids[done - 1]}" }
     }
 
-    found.next = page.next
-    if found.next is none or found.items.size == wanted.limit { return found }
+    photo = catalog.photo(edit tx, id)
+    work.add(photo)
+    if sighting(photo, first, second) is some(seen) { items.push(seen) }
   }
+
+  Page { items, next: none }
+}
+
+// The ids of the next photos that have both names, though some may have them on just one face. It
+// finds one more than a request can read, to tell whether there's another page.
+fn with_both_names(edit tx: Tx, first: Text, second: Text, after: Int) -> List<Int> {
+  tx.all<Int>("""
+    select scan.photo_id from {access.tags()}
+    join {access.boxes()} on box.id = tag.box_id join {access.scans()} on scan.id = box.scan_id
+    where tag.name_key in ({first}, {second}) and scan.photo_id > {after}
+    group by scan.photo_id having count(distinct tag.name_key) = 2
+    order by scan.photo_id limit {max_photos_read + 1}
+    """)
 }
 
 fn sighting(photo: catalog.Photo, first: Text, second: Text) -> Sighting? {

@@ -70,6 +70,12 @@ test "a search takes two different names" {
   })
 }
 
+test "a search refuses an `after` that no page could have given" {
+  with_server(() => {
+    expect enrolled("Ann").get("/together?first=Rose&second=Lily&after=x").status() == 400
+  })
+}
+
 // Adds photos of one scan each, whose every box is named by that many cousins, as Rose or Lily.
 fn add_photos(count: Int, boxes: Int, cousins: Int) {
   run_sql("""
