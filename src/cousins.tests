@@ -21,6 +21,13 @@ test "each cousin has a name of their own" {
   })
 }
 
+test "an invisible character doesn't make a name new, or make a name at all" {
+  with_server(() => {
+    expect organizer().post("/cousins", name_body("Organizer\u{200b}")).status() == 409
+    expect organizer().post("/cousins", name_body("\u{80}")).status() == 400
+  })
+}
+
 test "a new token ends the last one" {
   with_server(() => {
     ann = enrolled("Ann")

@@ -123,3 +123,12 @@ test "a page ends once it has read 200 photos, 2,000 boxes or 20,000 tags, and t
     expect pages() == expected
   })
 }
+
+test "a name that was pasted with invisible marks is the same name" {
+  with_server(() => {
+    (ann, bo) = (enrolled("Ann"), enrolled("Bo"))
+    photo = row_of(ann, ["Rose", "\u{202a}Walter\u{202c}"])
+    vote_for(bo, 1, "Rose\u{200e}")
+    expect photos_of("Rose", "Walter") == [(photo, false)]
+  })
+}
