@@ -22,8 +22,8 @@
 6. Only the family sees the catalog, and only the organizer merges scans.
 
 ## Other rules
-- A person is known only by name. Case, spacing and how an accent was typed don't count, so two
-  relatives with one name need something to tell them apart, as in "John (b. 1901)".
+- A person is known only by name. Case, spacing, invisible characters and how an accent was typed don't
+  count, so two relatives with one name need something to tell them apart, as in "John (b. 1901)".
 - The organizer is a cousin called "Organizer", with one vote. No two cousins have the same name.
 - A merged photo keeps the lowest of its parts' ids, and the others get 404. A detached scan gets a
   new photo id, and loses its turn and offset.

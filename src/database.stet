@@ -95,5 +95,31 @@ pub Migrations is db.Schema {
     // Nor can a name be lost by being overwritten, or a box stray from where it was drawn.
     db_rules.on_update("tag_is_final", "tag", "false").ignorable(),
     db_rules.on_update("box_is_final", "box", "false").ignorable(),
+    // Takes invisible characters out of the saved keys, as `names.key` does. A tag can't be
+    // updated, so it's put back under its id. Of cousins who'd then share a key, only one gets it,
+    // and they stay separate voters.
+    db.step(
+      "keys_without_invisibles",
+      """
+        create function new_key(key text) returns text language sql as $$
+          select case when shown = key then key
+            else normalize(btrim(regexp_replace(shown, ' +', ' ', 'g'))) end
+          from regexp_replace(key,
+            '[\\u0080-\\u009f\\u00ad\\u034f\\u061c\\u115f\\u1160\\u17b4\\u17b5\\u180b-\\u180f\\u200b-\\u200f'
+            || '\\u202a-\\u202e\\u2060-\\u206f\\u3164\\ufe00-\\ufe0f\\ufeff\\uffa0\\ufff0-\\ufff8'
+            || '\\U0001bca0-\\U0001bca3\\U0001d173-\\U0001d17a\\U000e0000-\\U000e0fff]', '', 'g') shown
+        $$;
+
+        with stale as (delete from tag where name_key <> new_key(name_key) returning *)
+        insert into tag (id, box_id, cousin_id, name, name_key)
+        select id, box_id, cousin_id, name, new_key(name_key) from stale;
+
+        update cousin set name_key = new_key(name_key)
+        where id in (select min(id) from cousin group by new_key(name_key))
+          and new_key(name_key) not in (select name_key from cousin);
+
+        drop function new_key
+        """,
+    ),
   ]
 }

@@ -1,11 +1,14 @@
 // The rules that the database keeps. No route can break them, so these go behind the server's back.
 import keys
 import sql
+import server/db { Schema }
 import server/scenarios
 import server/test_db
 import ./family {
   draw, enrolled, enter_scan, faces_in, server_keys, stacked, vote_for, with_server,
 }
+import ./main
+import ./names
 
 with scenarios
 with keys.Keys, keys.KeyChecks = server_keys()
@@ -52,5 +55,46 @@ test "a saved name or box is never rewritten" {
     expect not commits(["update tag set box_id = 1"])
     expect not commits(["update box set x = x + 1"])
     expect faces_in(1) == ["1: Rose(Ann)"] and faces_in(2) == ["2: Lily(Bo)"]
+  })
+}
+
+// Rows whose keys were saved with their invisible characters.
+const old_keys: Sql = """
+  insert into cousin (name, name_key)
+  select name, name from unnest(array[E'ann\\u200b', 'ann', E'bo\\u200b', E'bo\\u200e']) name;
+  insert into scan (cousin_id, title, width, height) values (1, '', 9, 9);
+  insert into box (scan_id, cousin_id, x, y, width, height) values (1, 1, 0, 0, 1, 1), (1, 1, 5, 5, 1, 1);
+  insert into tag (box_id, cousin_id, name, name_key) values
+    (1, 2, E'Zoe\\u00ad\\u0308', E'zoe\\u00ad\\u0308'), (1, 3, 'ZOË', 'zoë'),
+    (2, 3, E'\\u200e Uncle \\u200b Walter', E'\\u200e uncle \\u200b walter')
+  """
+
+test "names that were saved with invisible characters are found after the upgrade" {
+  test_db.run(main.main, Migrations.steps[..9], inserts: [old_keys], () => {
+    expect family.photos_of("Zoë", "Uncle Walter") == [(1, false)]
+    expect faces_in(1)[0] == "1: Zoe\u{ad}\u{308}(ann ann\u{200b})"
+    for name in ["ann", "ann\u{200b}", "bo", "bo\u{200e}"] {
+      expect family.organizer().post("/cousins", family.name_body(name)).status() == 409
+    }
+  })
+}
+
+// A cousin for each character in and around the blocks that have invisible ones.
+const odd_cousins: Sql = """
+  insert into cousin (name, name_key)
+  select name, name from generate_series(128, x'e1010'::int) code, concat(code, chr(code), '.') name
+  where code <> x'85'::int
+    and (code >> 8 in (0, 3, 6, 17, 23, 24, 32, 49, 254, 255, 444, 465) or code >= x'dfff0'::int)
+  """
+
+test "the upgrade takes the same characters out of a key as the server does" {
+  test_db.run(main.main, Migrations.steps[..9], inserts: [odd_cousins], () => {
+    rows =
+      test_db.rows("select name, name_key, substring(name from '^[0-9]+') from cousin where id > 1")
+    expect rows.size > 7000
+    for row in rows {
+      [name, key, code] = row.map(value => value else "null") else panic("it has three columns")
+      expect key == if names.key(name) == "{code}." { "{code}." } else { name }
+    }
   })
 }

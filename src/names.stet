@@ -6,16 +6,25 @@ pub type Name = Text where is_name(it), "must be 1 to 100 characters on one line
 fn is_name(text: Str) -> Bool {
   text.char_count() <= 100
     and text.chars.all(c => Int(c) >= 0x20 and Int(c) != 0x7f)
-    and text.chars.any(c => not c.is_space() and not unicode.is_default_ignorable(c))
+    and text.chars.any(c => not c.is_space() and not is_invisible(c))
 }
 
-// The name as it's stored and shown, with single spaces between its words.
+// Pasted text often has these, such as a zero-width space or a mark of its direction.
+fn is_invisible(c: Char) -> Bool {
+  unicode.is_default_ignorable(c) or (c is '\u{80}'..='\u{9f}' and not c.is_space())
+}
+
+// The name as it's stored and shown, with single spaces between its words. It keeps its invisible
+// characters, which shape the letters of some scripts.
 pub fn tidy(name: Str) -> Text {
   unicode.split_where(name, c => c.is_space()).filter(word => not word.is_empty()).join(" ")
 }
 
-// Names that differ only in case, spacing or how an accent was typed have the same key.
-pub fn key(name: Str) -> Text { unicode.name_key(tidy(name)) }
+// Names have the same key if they differ only in case, spacing, invisible characters or how an
+// accent was typed. Keys are saved, so a change here needs a migration.
+pub fn key(name: Str) -> Text {
+  unicode.name_key(tidy(unicode.split_where(name, c => is_invisible(c)).join("")))
+}
 
 expect tidy("  Aunt \u{a0} Rose ") == "Aunt Rose"
 expect key("aunt  ROSE") == key("Aunt Rose")
