@@ -47,6 +47,13 @@ spec fn clash(a: [FaceBox], b: [FaceBox]) -> Bool {
   }
 }
 
+// Whether no two of these faces could have been one.
+pub spec fn none_could_join(faces: [Face]) -> Bool {
+  every j in 0..faces.size {
+    every i in 0..j { clash(faces[i].boxes, faces[j].boxes) }
+  }
+}
+
 spec fn all_fit(boxes: [FaceBox]) -> Bool {
   every j in 0..boxes.size {
     every i in 0..j { matching.may_combine(boxes[i].mark, boxes[j].mark) }
@@ -79,10 +86,7 @@ pub fn find(boxes: [FaceBox]) -> List<Face> {
     every box in face.boxes { boxes.has(box) }
   }
 
-  // No two faces could have been one.
-  claim every j in 0..result.size {
-    every i in 0..j { clash(result[i].boxes, result[j].boxes) }
-  }
+  claim none_could_join(result)
 
   marks = boxes.map(box => box.mark)
   face_of = matching.match_faces(marks)

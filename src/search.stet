@@ -54,6 +54,10 @@ fn list_together(
     }
   }
 
+  claim before sighting(given, _, _) {
+    any catalog.photo(_, _) returned photo { identical(given, photo) }
+  }
+
   claim before sighting(_, one, other) {
     one == names.key(people.first) and other == names.key(people.second)
   }
