@@ -3,13 +3,23 @@
 ## Open questions
 - **What if a merge joins two boxes that one cousin named differently?** One vote per face allows
   one name, and no name may be discarded. Here their latest name gets the vote, and the other stays
-  listed with no vote. The face is disputed until they vote on it again.
+  listed with no vote. The face is disputed until they vote on it again. That vote deletes their other
+  name, which doesn't come back if the merge turns out to be wrong.
 - **How much overlap is enough?** Here the shared pixels have to be at least half of the pixels that
-  the two boxes cover together, and that has to hold for every two boxes of a face.
+  the two boxes cover together, and that has to hold for every two boxes of a face. So a face that
+  a crop has cut by more than half stays apart from the whole one. Overlap could instead be measured
+  on just the part that both scans have.
+- **Should two boxes in one place count as two people?** If Ann draws Iris and Bo draws Lily around
+  the same face of one scan, those can't be combined, so Iris and Lily are listed together, undisputed.
+  The second box could instead be refused, or the photo marked.
 - **Which photos of two people are disputed?** Here, those in which a face that has either name also
   has another name. A majority doesn't settle a dispute.
 - **Are all scans of a print at one resolution?** The spec gives only offsets and quarter turns, so
   nothing is scaled. A cousin with a finer scan has to scale its numbers before entering them.
+- **Are O'Brien and O’Brien one name?** Here the two apostrophes make two names. So do İPEK and ipek,
+  since case follows Unicode's default rules and not Turkish ones.
+- **Should the organizer be able to clear up after a cousin?** Here only the cousin who drew a box can
+  delete it, even if theirs have used up a photo's quota.
 - **Is there one family?** Here a server holds one family, who all see the whole catalog.
 
 ## Rules that must always hold

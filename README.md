@@ -61,8 +61,8 @@ Each takes a bearer token, and any body is JSON. The organizer can also do all t
 A list has `items`, and a `next` to pass as `?after=` if there's more. `?limit=` makes pages shorter.
 A search's page also ends once it has read 200 photos, 2,000 boxes or 20,000 name tags. It may then be
 short or even empty, so go on until there's no `next`.
-A scan or a box that's sent again with the same `Idempotency-Key` header isn't added twice.
-`GET /healthz` needs no token.
+A scan or a box that's sent again within a day with the same `Idempotency-Key` header isn't added twice.
+`GET /healthz` needs no token. It says that the server is up, and doesn't ask the database.
 
 **Coordinates** are whole pixels from the top left corner. A merge turns each scan clockwise by
 `quarter_turns` (0 to 3), and then puts the turned scan's top left corner at `x`, `y` in the shared
@@ -111,7 +111,8 @@ functions and tables a route can use, and not what its SQL does with them.
 
 **Checked at run time**
 - Postgres refuses to commit a transaction that both updates a scan and deletes a name tag, or one that
-  updates a tag or a box (src/database.stet). That goes for psql and other programs too.
+  updates a tag or a box (src/database.stet). That catches a slip in psql or another program too, but
+  `truncate`, `set constraints` and `reset all` can get past the first rule.
 - Each write to the tags is limited to the caller's own, and a cousin has at most one on each box.
 
 **Only tested,** mostly by running the server on Postgres:
