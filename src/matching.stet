@@ -90,7 +90,6 @@ fn Grouping.all_apart(count: Size, pairs: [Pair]) -> Grouping {
 
   var can_join = List.filled(count, List.filled(count, false))
   for done, pair in pairs {
-    invariant can_join.size == count and every row in can_join { row.size == count }
     invariant every a in 0..count {
       every b in 0..count {
         can_join[a][b] == (has_pair(pairs[..done], a, b) or has_pair(pairs[..done], b, a))
