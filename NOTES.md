@@ -1,26 +1,10 @@
 # Notes
 
 ## Open questions
-- **What if a merge joins two boxes that one cousin named differently?** One vote per face allows
-  one name, and no name may be discarded. Here their latest name gets the vote, and the other stays
-  listed with no vote. The face is disputed until they vote on it again. That vote deletes their other
-  name, which doesn't come back if the merge turns out to be wrong.
-- **How much overlap is enough?** Here the shared pixels have to be at least half of the pixels that
-  the two boxes cover together, and that has to hold for every two boxes of a face. So a face that
-  a crop has cut by more than half stays apart from the whole one. Overlap could instead be measured
-  on just the part that both scans have.
 - **Should two boxes in one place count as two people?** If Ann draws Iris and Bo draws Lily around
   the same face of one scan, those can't be combined, so Iris and Lily are listed together, undisputed.
   The second box could instead be refused, or the photo marked.
-- **Which photos of two people are disputed?** Here, those in which a face that has either name also
-  has another name. A majority doesn't settle a dispute.
-- **Are all scans of a print at one resolution?** The spec gives only offsets and quarter turns, so
-  nothing is scaled. A cousin with a finer scan has to scale its numbers before entering them.
-- **Are O'Brien and O’Brien one name?** Here the two apostrophes make two names. So do İPEK and ipek,
-  since case follows Unicode's default rules and not Turkish ones.
-- **Should the organizer be able to clear up after a cousin?** Here only the cousin who drew a box can
-  delete it, even if theirs have used up a photo's quota.
-- **Is there one family?** Here a server holds one family, who all see the whole catalog.
+- **Are O'Brien and O’Brien one name?** Here the two apostrophes make two names.
 
 ## Rules that must always hold
 1. A box that's moved to the shared frame and back has exactly the same pixel coordinates.
@@ -32,13 +16,22 @@
 6. Only the family sees the catalog, and only the organizer merges scans.
 
 ## Other rules
+- A server holds one family, who all see the whole catalog.
 - A person is known only by name. Case, spacing, invisible characters and how an accent was typed don't
   count, so two relatives with one name need something to tell them apart, as in "John (b. 1901)".
+- Case follows Unicode's default rules and not Turkish ones, so İPEK and ipek are two names.
 - The organizer is a cousin called "Organizer", with one vote. No two cousins have the same name.
+- Only the cousin who drew a box can delete it, even if theirs have used up a photo's quota.
+- Scans aren't scaled. A cousin with a finer scan has to scale its numbers before entering them.
+- Boxes are combined if they share at least half of the pixels that they cover together. So a face that
+  a crop has cut by more than half stays apart from the whole one.
 - A merged photo keeps the lowest of its parts' ids, and the others get 404. A detached scan gets a
   new photo id, and loses its turn and offset.
 - A name stays with the box that it was given on. So it follows that box if its scan is detached, or
   if a closer box is drawn and takes its place in the face.
+- If a merge joins boxes that one cousin named differently, their latest name gets the vote. The others
+  stay listed with no vote, so the face is disputed.
+- A vote replaces that cousin's other names for the face for good, even if a merge is undone later.
 - A name that's given while drawing a box replaces none of the cousin's others, even if the box joins
   a face that they've named. Only a vote does.
 - Two boxes around one face on the same scan are two faces. To disagree, vote on the box that's there.
@@ -46,5 +39,6 @@
   otherwise the oldest that reaches it, which isn't trimmed to the scan's edge.
 - If two boxes match a third equally well, to a millionth, the older one is combined with it. Of
   any two pairs that tie, the one that was complete first goes first.
-- A name with a minority of the votes, or none, is still found by a search.
+- A majority settles nothing. A name with a minority of the votes, or none, still makes a dispute, and
+  is still found by a search.
 - Names are listed by their votes, and then by their spelling.
