@@ -62,6 +62,23 @@ fn Model.names(self, face: [Drawn]) -> List<NameView> {
   names.sorted_by(each => -each.votes)
 }
 
+// The boxes of all of this face's rivals.
+fn Model.rival_boxes(self, face: [Drawn]) -> List<Drawn> {
+  rivals = @faces(@scan(face[0].scan).photo).filter(other => {
+    other != face
+      and face.any(a => other.any(b => plain.on_same_spot(@pixels(a), @pixels(b))))
+      and @names(face).size > 0
+      and @names(other).size > 0
+      and @names(face + other).size >= 2
+  })
+
+  rivals.flat_map(other => copy other)
+}
+
+fn Model.is_disputed(self, face: [Drawn]) -> Bool {
+  @names(face).size > 1 or not @rival_boxes(face).is_empty()
+}
+
 fn rect(area: Area) -> Rect { Rect { x: area.0, y: area.1, width: area.2, height: area.3 } }
 
 fn Model.face_view(self, face: [Drawn]) -> FaceView {
@@ -69,7 +86,7 @@ fn Model.face_view(self, face: [Drawn]) -> FaceView {
     rect: rect(plain.area_around(@pixels(face[0]))),
     boxes: face.map(box => BoxView { id: box.id, scan_id: box.scan, rect: rect(box.area) }),
     names: @names(face),
-    disputed: @names(face).size > 1,
+    disputed: @is_disputed(face),
   }
 }
 
@@ -94,7 +111,7 @@ pub fn Model.scan_view(self, scan: Scan) -> ScanView {
       carried: own is none,
       cut_off: not covered.has_all(@pixels(box)),
       names: @names(face),
-      disputed: @names(face).size > 1,
+      disputed: @is_disputed(face),
     }
   })
 

@@ -61,6 +61,11 @@ fn closeness(a: Patch, b: Patch) -> Int {
 
 fn fit(a: Patch, b: Patch) -> Bool { a.scan != b.scan and closeness(a, b) >= 500_000 }
 
+pub fn on_same_spot(a: Pixels, b: Pixels) -> Bool {
+  smaller = if a.size < b.size { a } else { b }
+  3 * a.intersection(b).size >= 2 * smaller.size
+}
+
 // Returns the positions of each face's boxes, given the boxes from oldest to newest. It keeps
 // joining the faces of the two closest boxes, among those whose faces can still be joined.
 pub fn faces_of(boxes: [Patch]) -> List<List<Int>> {

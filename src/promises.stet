@@ -4,6 +4,7 @@ import json
 import ./catalog { Photo, Saved }
 import ./faces { Face }
 import ./geometry { Placement, Rect }
+import ./matching
 import ./votes
 import ./views { FaceView, NameView, PhotoView, ScanView }
 
@@ -128,6 +129,31 @@ proof fn names_of_one_face(saved: Saved, photo: Photo, face: Face, shown: FaceVi
     (every cousin in candidate.voters { gave(saved, cousin, candidate.name, shown) })
       and every cousin in candidate.earlier { gave(saved, cousin, candidate.name, shown) }
   }
+}
+
+// Whether a cousin gave the name that has this key to a box, which is at `in_frame`.
+spec fn is_named_at(saved: Saved, photo: Photo, key: Text, in_frame: Rect) -> Bool {
+  any box in saved.boxes {
+    photo.scans.get(box.scan_id) is some(scan)
+      and scan.placement.puts_at(box.rect, in_frame)
+      and any row in saved.tags { row.box_id == box.id and row.tag.key == key }
+  }
+}
+
+// Two people who are named on the same spot are never listed as together without a mark, whether or
+// not their boxes were combined. A search lists a photo as `faces.together` says.
+pub proof fn one_spot_never_passes_for_two_people(
+  saved: Saved,
+  photo: Photo,
+  first: Text,
+  second: Text,
+  a: Rect,
+  b: Rect,
+) {
+  require photo.is_made_of(saved) and first != second
+  require is_named_at(saved, photo, first, a) and is_named_at(saved, photo, second, b)
+  require matching.are_on_same_spot(a, b)
+  claim faces.together(photo.faces, first, second) != :agreed
 }
 
 pub proof fn json_leaves_nothing_out(photo: PhotoView, scan: ScanView) {

@@ -26,7 +26,8 @@ const true_layouts: List<Layout> = [
 
 type ScanId = Int where 1 <= it <= 4
 
-// Where a box starts on the print. Each is 6 wide, so two overlap enough if they're within 2.
+// Where a box starts on the print. Each is 6 wide, so two overlap enough, and are on the same spot,
+// if they're within 2.
 type Column = Int where 0 <= it <= 9
 
 // Counts round the boxes that there are, from the oldest.
@@ -206,7 +207,7 @@ fn crowded_print() -> Both {
 
   for action in opening { both.apply(action) }
   both.compare()
-  expect faces_in(1) == ["1+3: lily(bo) rose(ann) disputed", "2: walter(bo)", "5:"]
+  expect faces_in(1) == ["1+3: lily(bo) rose(ann) disputed", "2: walter(bo) disputed", "5:"]
   both
 }
 
@@ -224,10 +225,10 @@ test "a closer box takes another's place in a face, until it's deleted" {
   with_server(() => {
     var both = crowded_print()
     both.play([:draw(:bo, 2, 1, :rose)])
-    expect faces_in(1) == ["1+6: rose(ann bo)", "2+3: lily(bo) walter(~bo) disputed", "5:"]
+    expect faces_in(1) == ["1+6: rose(ann bo) disputed", "2+3: lily(bo) walter(~bo) disputed", "5:"]
 
     both.play([:delete(:bo, 5)])
-    expect faces_in(1) == ["1+3: lily(bo) rose(ann) disputed", "2: walter(bo)", "5:"]
+    expect faces_in(1) == ["1+3: lily(bo) rose(ann) disputed", "2: walter(bo) disputed", "5:"]
   })
 }
 
@@ -235,7 +236,7 @@ test "deleting a box frees the one that it was combined with, which keeps its na
   with_server(() => {
     var both = crowded_print()
     both.play([:delete(:bo, 0), :vote(:bo, 0, :lily), :delete(:ann, 0), :withdraw(:bo, 0)])
-    expect faces_in(1) == ["1+3: rose(ann)", "2: walter(bo)", "5:"]
+    expect faces_in(1) == ["1+3: rose(ann) disputed", "2: walter(bo) disputed", "5:"]
 
     both.play([:vote(:ann, 2, :lily), :delete(:ann, 0)])
     expect faces_in(1) == ["2+3: lily(ann) walter(bo) disputed", "5:"]
@@ -249,7 +250,8 @@ test "correcting a placement moves a name to the next face, and a vote there lea
     expect faces_in(1) == ["1: rose(ann)", "2+3: lily(bo) walter(~bo) disputed", "5:"]
 
     both.play([:vote(:ann, 2, :walter), :turn(2), :crash, :shift(2, 0)])
-    expect faces_in(1) == ["1+3: lily(bo) walter(ann) rose(~ann) disputed", "2: walter(bo)", "5:"]
+    expect faces_in(1)
+      == ["1+3: lily(bo) walter(ann) rose(~ann) disputed", "2: walter(bo) disputed", "5:"]
   })
 }
 
@@ -257,7 +259,8 @@ test "a vote on one box of a face counts for them all, and stays with that box w
   with_server(() => {
     var both = crowded_print()
     both.play([:merge(1, 4)])
-    expect faces_in(1) == ["1+3+4: lily(bo) walter(ann) rose(~ann) disputed", "2: walter(bo)", "5:"]
+    expect faces_in(1)
+      == ["1+3+4: lily(bo) walter(ann) rose(~ann) disputed", "2: walter(bo) disputed", "5:"]
 
     both.play([:vote(:ann, 0, :walter), :detach(1), :draw(:ann, 3, 4, :rose), :detach(1)])
     expect faces_in(1) == ["3+4: lily(bo) walter(ann) disputed", "5:"]
