@@ -1,9 +1,6 @@
 # Notes
 
 ## Open questions
-- **Should two boxes in one place count as two people?** If Ann draws Iris and Bo draws Lily around
-  the same face of one scan, those can't be combined, so Iris and Lily are listed together, undisputed.
-  The second box could instead be refused, or the photo marked.
 - **Are O'Brien and O’Brien one name?** Here the two apostrophes make two names.
 
 ## Rules that must always hold
@@ -12,8 +9,10 @@
 3. Each cousin has one vote per face.
 4. A merge never discards a dissenting name. Only the cousin who gave a name can take it back.
 5. Two people are listed together only when they're named on two different faces of a photo, and the
-   photo is marked if either name is disputed.
+   photo is marked if any face with either name is disputed.
 6. Only the family sees the catalog, and only the organizer merges scans.
+7. Two people who are named on the same spot are never listed as together without the photo being marked.
+8. Marking rivals never moves, adds or removes a box, a name or a vote.
 
 ## Other rules
 - A server holds one family, who all see the whole catalog.
@@ -34,7 +33,8 @@
 - A vote replaces that cousin's other names for the face for good, even if a merge is undone later.
 - A name that's given while drawing a box replaces none of the cousin's others, even if the box joins
   a face that they've named. Only a vote does.
-- Two boxes around one face on the same scan are two faces. To disagree, vote on the box that's there.
+- Two boxes around one face on the same scan are two faces, each with its own names and votes. No box
+  is refused for being on another's spot.
 - A face is placed in the shared frame by its oldest box. A scan shows its own box if it has one, and
   otherwise the oldest that reaches it, which isn't trimmed to the scan's edge.
 - If two boxes match a third equally well, to a millionth, the older one is combined with it. Of

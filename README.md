@@ -71,9 +71,19 @@ frame. It has to list every scan that its scans are merged with already. Send it
 **Boxes are combined** if they're on different scans and share at least half of the pixels that they
 cover together. The closest are combined first, and every two boxes of a face have to pass that test.
 
-**A face is disputed** if it has more than one name. Each name lists its `voters`. If a merge joins
-boxes that one cousin named differently, their latest name has their vote, and the others list them
-under `earlier`.
+**A face is disputed** if it has more than one name, or has a rival. Each name lists its `voters`. If a
+merge joins boxes that one cousin named differently, their latest name has their vote, and the others
+list them under `earlier`. A search marks a photo if any face with either name is disputed.
+
+**Two faces are rivals** if a box of one is on the same spot as a box of the other, each has a name,
+and they have two names or more between them. A name with no vote counts, and a rival's rival isn't
+thereby a rival. Two boxes are on the same spot if, in the shared frame, they share at least two thirds
+of the smaller one's pixels, whichever scans they're on. Rivals stay two faces. Each shows
+`rival_box_id`, the lowest id of all its rivals' boxes, in a photo, a search and a scan, even if the
+rival is off that scan. Other faces leave that field out. The mark follows the photo as it stands.
+
+Boxes can't tell for certain whether they're around one face. So a baby boxed inside her mother's box
+is marked too, until the boxes are drawn tighter.
 
 **Limits:** sides and offsets of up to 1,000,000 pixels, names of 100 characters, titles of 200, and
 20,000 scans for each cousin. A photo may have 50 scans, 2,000 boxes and 20,000 name tags.
@@ -92,14 +102,19 @@ hold however the scans are placed. They say nothing of a request that panics or 
   those (src/votes.stet, src/faces.stet, src/views.stet).
 - Every name on any of a face's boxes is listed with who gave it, even if it has no votes, and no other
   name is. A cousin is listed only under a name that they gave that face, and never in both its `voters`
-  and its `earlier`. The face is marked as disputed exactly when it has two names or more (the same
-  files, and src/promises.stet).
+  and its `earlier`. The face is marked as disputed exactly when it has two names or more, or a rival
+  (the same files, and src/promises.stet).
+- A face shows `rival_box_id` exactly when it has a rival, and that's the lowest id of its rivals'
+  boxes. Marking rivals changes no box, name or vote (src/rivals.stet, src/views.stet).
 - A scan's reply has just the faces that have a box on it, or one that reaches a pixel of it. Each is
-  in the scan's own pixels, with all of its names (src/views.stet).
+  in the scan's own pixels, with all of its names, and is marked as it is in the photo (src/views.stet).
 - Two people count as together exactly when they're named on two different faces, and as disputed
-  exactly when a face with either name has another too (src/faces.stet). Of the photos that a search
-  reads, it lists just those, marked that way, and one request reads at most 200 (src/search.stet).
-  Finding the photos to read is only tested.
+  exactly when a face with either name has another too, or has a rival (src/faces.stet). Of the photos
+  that a search reads, it lists just those, marked that way, and one request reads at most 200
+  (src/search.stet). Finding the photos to read is only tested.
+- Two people who are named on the same spot never count as together without the photo being marked,
+  given that their boxes are inside their scans (src/promises.stet). That other boxes are refused is
+  only tested.
 - The JSON of a photo or a scan leaves none of that out (src/promises.stet).
 
 **Proved, or checked by the compiler, of the routes** (src/main.stet, src/merges.stet). These say which

@@ -74,13 +74,14 @@ pub spec fn is_box_of(box: FaceBox, row: BoxRow, scans: Map<Int, Scan>, tags: [T
 }
 
 // Whether the photo has just the scans, boxes and tags that were saved, with the boxes combined as
-// far as the rule allows.
+// far as the rule allows, and with rival faces marked.
 pub spec fn Photo.is_made_of(self, saved: Saved) -> Bool {
   @id == saved.id
     and (every scan in saved.scans { @scans.has(scan.id) })
     and (every id, scan in @scans { scan.id == id and saved.scans.has(scan) })
     and @faces.sum(face => face.boxes.size) == saved.boxes.size
     and faces.none_could_join(@faces)
+    and faces.rivals_are_marked(@faces)
     and (every row in saved.boxes {
       any face in @faces {
         any box in face.boxes { is_box_of(box, row, @scans, saved.tags) }

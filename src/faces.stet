@@ -1,12 +1,20 @@
 // Turns a photo's boxes into its faces. Faces are never stored. They're worked out from the boxes
 // and tags each time, so a merge has nothing to lose and can always be undone.
+part rivals
+
+import ./geometry { Rect }
 import ./matching { Mark }
 import ./votes { Candidate, Tag }
 
 pub data FaceBox { id: Int, mark: Mark, tags: List<Tag> }
 
-// One person in a photo: a box from each of some scans, and all of those boxes' names.
-pub type Face { pub readonly boxes: List<FaceBox>, pub readonly names: Map<Text, Candidate> }
+// One person in a photo: a box from each of some scans, and all of those boxes' names. If it has
+// rivals, `rival_box_id` is the lowest id of their boxes.
+pub type Face {
+  pub readonly boxes: List<FaceBox>,
+  pub readonly names: Map<Text, Candidate>,
+  pub readonly rival_box_id: Int? = none,
+}
   claim @boxes.size > 0 and all_fit(@boxes)
   claim every box in @boxes {
     every tag in box.tags { votes.shows(@names, tag) }
@@ -74,6 +82,17 @@ fn Face.of(take boxes: List<FaceBox>) -> Face {
   Face { boxes, names }
 }
 
+// Whether some name that was given to `a` differs from some name that was given to `b`.
+spec fn names_differ(a: [FaceBox], b: [FaceBox]) -> Bool {
+  any one in a {
+    any other in b {
+      any first in one.tags {
+        any second in other.tags { first.key != second.key }
+      }
+    }
+  }
+}
+
 // Faces are in the order of their first boxes, and each keeps its boxes in order.
 pub fn find(boxes: [FaceBox]) -> List<Face> {
   // Each box is in just one face.
@@ -86,7 +105,7 @@ pub fn find(boxes: [FaceBox]) -> List<Face> {
     every box in face.boxes { boxes.has(box) }
   }
 
-  claim none_could_join(result)
+  claim none_could_join(result) and rivals_are_marked(result)
 
   marks = boxes.map(box => box.mark)
   face_of = matching.match_faces(marks)
@@ -119,25 +138,19 @@ pub fn find(boxes: [FaceBox]) -> List<Face> {
     every b, second in groups { a == b or clash(first, second) }
   }
 
-  groups.values().map(group => Face.of(group))
+  mark_rivals(groups.values().map(group => Face.of(group)))
 }
 
 // A majority doesn't settle a dispute, and nor does a name's having no vote.
 pub fn Face.is_disputed(self) -> Bool {
-  claim result == any a in @boxes {
-    any b in @boxes {
-      any one in a.tags {
-        any other in b.tags { one.key != other.key }
-      }
-    }
-  }
+  claim result == (names_differ(@boxes, @boxes) or @rival_box_id is not none)
 
   spec keys = @names.keys()
   prove if keys.size > 1 {
     keys[0] != keys[1] and @is_called(keys[0]) and @is_called(keys[1])
   }
 
-  @names.size > 1
+  @names.size > 1 or @rival_box_id is not none
 }
 
 pub spec fn Face.is_called(self, key: Text) -> Bool {
@@ -164,15 +177,16 @@ pub fn together(faces: [Face], first: Text, second: Text) -> Together {
     }
   }
 
-  // It's agreed exactly if no cousin has another name for a face that has either of these.
+  // It's agreed exactly if no face that has either of these names has a rival, or another name.
   claim if result != :no {
     (result == :agreed) == every face in faces {
-      every box in face.boxes {
-        every tag in box.tags {
-          (tag.key == first or not face.is_called(first))
-            and (tag.key == second or not face.is_called(second))
+      (face.rival_box_id is none or not (face.is_called(first) or face.is_called(second)))
+        and every box in face.boxes {
+          every tag in box.tags {
+            (tag.key == first or not face.is_called(first))
+              and (tag.key == second or not face.is_called(second))
+          }
         }
-      }
     }
   }
 

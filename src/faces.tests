@@ -1,5 +1,3 @@
-import ./geometry { Rect }
-
 // A box that one cousin, who has the scan's number for a name, has given each of `names`.
 fn box(id: Int, scan_id: Int, x: Int, names: [Str]) -> FaceBox {
   FaceBox {

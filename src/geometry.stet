@@ -112,6 +112,21 @@ pub proof fn same_pixels_same_rect(placement: Placement, a: Rect, b: Rect, in_fr
   prove b.has_pixel(a.x, a.y) and a.has_pixel(b.x, b.y)
 }
 
+// Nor for a box on its scan to be in two places in the frame.
+pub proof fn one_place_in_frame(placement: Placement, on_scan: Rect, a: Rect, b: Rect) {
+  require placement.scan.holds(on_scan)
+  require placement.puts_at(on_scan, a) and placement.puts_at(on_scan, b)
+  claim a == b
+
+  // Both have the same sides, and two opposite corners of the box.
+  Placement { scan, quarter_turns, x, y } = placement
+  (right, bottom) = (on_scan.x + on_scan.width - 1, on_scan.y + on_scan.height - 1)
+  first = turn_pixel(on_scan.x, on_scan.y, scan.width, scan.height, quarter_turns)
+  last = turn_pixel(right, bottom, scan.width, scan.height, quarter_turns)
+  prove a.has_pixel(first.0 + x, first.1 + y) and b.has_pixel(first.0 + x, first.1 + y)
+  prove a.has_pixel(last.0 + x, last.1 + y) and b.has_pixel(last.0 + x, last.1 + y)
+}
+
 // Whether all of `rect` is on a scan of this size.
 pub fn Dimensions.holds(self, rect: Rect) -> Bool {
   claim result

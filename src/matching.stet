@@ -48,6 +48,12 @@ pub proof fn one_face_is_one_spot(a: Mark, b: Mark) {
   }
 }
 
+pub fn share_a_spot(a: Rect, b: Rect) -> Bool {
+  claim result == are_on_same_spot(a, b)
+
+  3 * a.shared_area(b) >= 2 * min(a.area(), b.area())
+}
+
 // The part of two boxes that they share, in millionths.
 fn closeness(a: Rect, b: Rect) -> Int {
   shared = a.shared_area(b)

@@ -62,6 +62,10 @@ test "the rule agrees with counting pixels" (a: SmallRect, b: SmallRect) {
     == (2 * shared.size >= covered.size)
 }
 
+test "the rule for the same spot agrees with counting pixels" (a: SmallRect, b: SmallRect) {
+  expect share_a_spot(a.rect(), b.rect()) == plain.on_same_spot(a.pixels(), b.pixels())
+}
+
 // Boxes this close together often tie, form chains, and could join either of two faces.
 type ScanId = Int where 1 <= it <= 4
 type Nudge = Int where 0 <= it <= 3

@@ -87,6 +87,7 @@ fn Model.face_view(self, face: [Drawn]) -> FaceView {
     boxes: face.map(box => BoxView { id: box.id, scan_id: box.scan, rect: rect(box.area) }),
     names: @names(face),
     disputed: @is_disputed(face),
+    rival_box_id: @rival_boxes(face).map(box => box.id).min(),
   }
 }
 
@@ -112,6 +113,7 @@ pub fn Model.scan_view(self, scan: Scan) -> ScanView {
       cut_off: not covered.has_all(@pixels(box)),
       names: @names(face),
       disputed: @is_disputed(face),
+      rival_box_id: @rival_boxes(face).map(each => each.id).min(),
     }
   })
 

@@ -74,16 +74,18 @@ spec fn has_two_names(saved: Saved, face: FaceView) -> Bool {
   }
 }
 
+spec fn is_marked_rightly(saved: Saved, face: FaceView) -> Bool {
+  face.disputed == (has_two_names(saved, face) or face.rival_box_id is not none)
+}
+
 pub proof fn names_are_shown_as_given(saved: Saved, photo: Photo, reply: PhotoView) {
   require is_reply_for(saved, photo, reply)
   claim every face in reply.faces { loses_no_name(saved, face) }
   claim every face in reply.faces { makes_up_no_name(saved, face) }
-  claim every face in reply.faces { face.disputed == has_two_names(saved, face) }
+  claim every face in reply.faces { is_marked_rightly(saved, face) }
 
   prove every i, face in reply.faces {
-    loses_no_name(saved, face)
-      and makes_up_no_name(saved, face)
-      and face.disputed == has_two_names(saved, face)
+    loses_no_name(saved, face) and makes_up_no_name(saved, face) and is_marked_rightly(saved, face)
   } by {
     names_of_one_face(saved, photo, photo.faces[i], face)
   }
@@ -97,7 +99,7 @@ proof fn names_of_one_face(saved: Saved, photo: Photo, face: Face, shown: FaceVi
 
   claim loses_no_name(saved, shown)
   claim makes_up_no_name(saved, shown)
-  claim shown.disputed == has_two_names(saved, shown)
+  claim is_marked_rightly(saved, shown)
 
   prove every box in face.boxes { has_box(shown, box.id) }
   prove every row in saved.tags {
@@ -131,10 +133,12 @@ proof fn names_of_one_face(saved: Saved, photo: Photo, face: Face, shown: FaceVi
   }
 }
 
-// Whether a cousin gave the name that has this key to a box, which is at `in_frame`.
+// Whether a cousin gave the name that has this key to a box, which is inside its scan as every
+// drawn box is, and is at `in_frame`.
 spec fn is_named_at(saved: Saved, photo: Photo, key: Text, in_frame: Rect) -> Bool {
   any box in saved.boxes {
     photo.scans.get(box.scan_id) is some(scan)
+      and scan.placement.scan.holds(box.rect)
       and scan.placement.puts_at(box.rect, in_frame)
       and any row in saved.tags { row.box_id == box.id and row.tag.key == key }
   }
@@ -154,6 +158,25 @@ pub proof fn one_spot_never_passes_for_two_people(
   require is_named_at(saved, photo, first, a) and is_named_at(saved, photo, second, b)
   require matching.are_on_same_spot(a, b)
   claim faces.together(photo.faces, first, second) != :agreed
+
+  some_face_has_name(saved, photo, first, a)
+  some_face_has_name(saved, photo, second, b)
+  faces.one_spot_is_never_agreed(photo.faces, first, second, a, b)
+}
+
+proof fn some_face_has_name(saved: Saved, photo: Photo, key: Text, rect: Rect) {
+  require photo.is_made_of(saved) and is_named_at(saved, photo, key, rect)
+  claim any face in photo.faces { face.is_called_at(key, rect) }
+
+  prove every placement: Placement, on_scan: Rect, other: Rect {
+    if placement.scan.holds(on_scan)
+        and placement.puts_at(on_scan, rect)
+        and placement.puts_at(on_scan, other) {
+      rect == other
+    }
+  } by {
+    geometry.one_place_in_frame(placement, on_scan, rect, other)
+  }
 }
 
 pub proof fn json_leaves_nothing_out(photo: PhotoView, scan: ScanView) {

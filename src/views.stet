@@ -18,8 +18,15 @@ pub data PlacedScan {
   y: Int,
 }
 
-// `rect` is where the face's first box is in the shared frame.
-pub data FaceView { rect: Rect, boxes: List<BoxView>, names: List<NameView>, disputed: Bool }
+// `rect` is where the face's first box is in the shared frame. A face that has no rival leaves out
+// `rival_box_id`.
+pub data FaceView {
+  rect: Rect,
+  boxes: List<BoxView>,
+  names: List<NameView>,
+  disputed: Bool,
+  rival_box_id: Int?,
+}
 
 // `earlier` has the cousins who gave this name, but whose vote goes to a later one.
 pub data NameView { name: Text, votes: Int, voters: List<Text>, earlier: List<Text> }
@@ -48,6 +55,7 @@ pub data FaceOnScan {
   cut_off: Bool,
   names: List<NameView>,
   disputed: Bool,
+  rival_box_id: Int?,
 }
 
 // Whether the face has a box that was drawn on the scan, or that has a pixel on it.
@@ -108,6 +116,7 @@ spec fn FaceOnScan.shows(self, scan: Scan, face: Face) -> Bool {
     and @cut_off == not scan.placement.scan.holds(@rect)
     and lists_names(@names, face)
     and @disputed == face.is_disputed()
+    and @rival_box_id == face.rival_box_id
 }
 
 // Returns none if the face was cropped away.
@@ -126,6 +135,7 @@ fn of_face_on(scan: Scan, face: Face) -> FaceOnScan? {
     cut_off: not scan.placement.scan.holds(rect),
     names: of_names(face),
     disputed: face.is_disputed(),
+    rival_box_id: face.rival_box_id,
   }
 }
 
@@ -179,6 +189,7 @@ pub spec fn FaceView.shows(self, photo: Photo, face: Face) -> Bool {
     and (every i in 0..@boxes.size { @boxes[i].shows(photo, face.boxes[i]) })
     and lists_names(@names, face)
     and @disputed == face.is_disputed()
+    and @rival_box_id == face.rival_box_id
 }
 
 pub fn of_face(photo: Photo, face: Face) -> FaceView {
@@ -189,6 +200,7 @@ pub fn of_face(photo: Photo, face: Face) -> FaceView {
     boxes: face.boxes.map(box => of_box(photo, box)),
     names: of_names(face),
     disputed: face.is_disputed(),
+    rival_box_id: face.rival_box_id,
   }
 }
 

@@ -7,6 +7,7 @@ import random
 import subprocess
 import time
 from concurrent.futures import ThreadPoolExecutor
+from urllib.parse import quote
 
 ORGANIZER = "the-organizers-token-for-this-script"
 
@@ -92,11 +93,35 @@ def largest_photo():
     faces = timed(ORGANIZER, "GET", f"/photos/{photo}")["faces"]
     assert sum(len(face["boxes"]) for face in faces) == 2000
     assert sum(len(face["names"]) for face in faces) == 19_992
+    assert [face["rival_box_id"] for face in faces[1:]] == [faces[0]["boxes"][0]["id"]] * (len(faces) - 1)
     assert len(timed(ORGANIZER, "GET", f"/scans/{scans[0]}")["faces"]) == len(faces)
     assert timed(ORGANIZER, "GET", "/together?first=Iris&second=Walter")["items"][0]["disputed"]
     timed(ORGANIZER, "GET", "/people")
     timed(ORGANIZER, "DELETE", f"/boxes/{box}/vote")
     timed(ORGANIZER, "POST", f"/scans/{scans[1]}/detach")
+
+
+def faces_on_one_spot():
+    """2,000 faces are on one spot. All have the name with the longest key, until one gets another."""
+    name = "\U0001d160" * 100  # Its key has three characters for each of these.
+    scan = call(ORGANIZER, "POST", "/scans", {"width": 10, "height": 10})
+    first = call(ORGANIZER, "POST", f"/scans/{scan['id']}/boxes", {"x": 0, "y": 0, "width": 9, "height": 9, "name": name})["id"]
+    run_sql(f"""
+        with boxes as (
+          insert into box (scan_id, cousin_id, x, y, width, height)
+          select {scan['id']}, 1, 0, 0, 9, 9 from generate_series(1, 1999) returning id
+        )
+        insert into tag (box_id, cousin_id, name, name_key)
+        select boxes.id, cousin, name, name_key from boxes, tag, generate_series(2, 11) cousin where box_id = {first}
+        """)
+
+    def rival_boxes(path):
+        return [face.get("rival_box_id") for face in timed(ORGANIZER, "GET", path)["faces"]]
+
+    assert rival_boxes(f"/photos/{scan['photo_id']}") == [None] * 2000
+    timed(ORGANIZER, "PUT", f"/boxes/{first}/vote", {"name": "Hazel"})
+    assert rival_boxes(f"/scans/{scan['id']}") == [first + 1] + [first] * 1999
+    assert timed(ORGANIZER, "GET", f"/together?first=Hazel&second={quote(name)}")["items"][0]["disputed"]
 
 
 def faces_of_row(lefts):
@@ -173,6 +198,7 @@ def main():
         wait_for(server)
         cousins_at_once()
         largest_photo()
+        faces_on_one_spot()
         faces_that_nearly_join()
         crowded_faces()
         search_for_twins()
