@@ -28,6 +28,14 @@ test "an invisible character doesn't make a name new, or make a name at all" {
   })
 }
 
+test "another apostrophe doesn't make a cousin's name new, but leaving it out does" {
+  with_server(() => {
+    _ = enrolled("D\u{2019}Arcy")
+    expect organizer().post("/cousins", name_body("D'Arcy")).status() == 409
+    expect organizer().post("/cousins", name_body("DArcy")).status() == 201
+  })
+}
+
 test "a new token ends the last one" {
   with_server(() => {
     ann = enrolled("Ann")

@@ -9,6 +9,7 @@ import ./family {
 }
 import ./main
 import ./names
+import ./search
 
 with scenarios
 with keys.Keys, keys.KeyChecks = server_keys()
@@ -95,6 +96,44 @@ test "the upgrade takes the same characters out of a key as the server does" {
     for row in rows {
       [name, key, code] = row.map(value => value else "null") else panic("it has three columns")
       expect key == if names.key(name) == "{code}." { "{code}." } else { name }
+    }
+  })
+}
+
+// Rows whose keys were saved with their apostrophes as typed.
+const typed_apostrophes: Sql = """
+  insert into cousin (name, name_key) values ('Ann', 'ann'), ('Bo', 'bo');
+  insert into scan (cousin_id, title, width, height) values (2, '', 9, 9);
+  insert into box (scan_id, cousin_id, x, y, width, height) values (1, 2, 0, 0, 1, 1), (1, 2, 5, 5, 1, 1);
+  insert into tag (box_id, cousin_id, name, name_key) values
+    (1, 2, 'O''Brien', 'o''brien'), (1, 3, 'O’Brien', 'o’brien'), (2, 2, 'Walter', 'walter')
+  """
+
+test "names that were saved with different apostrophes are one name after the upgrade" {
+  test_db.run(main.main, Migrations.steps[..10], inserts: [typed_apostrophes], () => {
+    search.expect_one_obrien()
+  })
+}
+
+// Two pairs of cousins whose names differ only in an apostrophe. Neither O'Neil has the straight
+// one.
+const lookalike_cousins: Sql = """
+  insert into cousin (name, name_key)
+  select name, lower(name) from unnest(array['D’Arcy', 'D''Arcy', 'O‘Neil', 'O’Neil']) name;
+  insert into scan (cousin_id, title, width, height) values (1, '', 9, 9);
+  insert into box (scan_id, cousin_id, x, y, width, height) values (1, 1, 0, 0, 1, 1)
+  """
+
+test "cousins whose names differ in an apostrophe stay separate voters, and get no third" {
+  test_db.run(main.main, Migrations.steps[..10], inserts: [lookalike_cousins], () => {
+    for id in 2..=5 {
+      token = family.organizer().post("/cousins/{id}/token", "").text_at("token")
+      vote_for(family.with_token("cousin {id}", token), 1, "Rose")
+    }
+
+    expect faces_in(1) == ["1: Rose(D'Arcy D’Arcy O‘Neil O’Neil)"]
+    for name in ["D'Arcy", "D\u{2bc}Arcy", "O'Neil", "O\u{2018}Neil", "O\u{2019}Neil"] {
+      expect family.organizer().post("/cousins", family.name_body(name)).status() == 409
     }
   })
 }

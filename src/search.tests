@@ -132,3 +132,33 @@ test "a name that was pasted with invisible marks is the same name" {
     expect photos_of("Rose", "Walter") == [(photo, false)]
   })
 }
+
+// Box 1 is named O'Brien by Ann and O’Brien by Bo, and box 2 is Walter.
+pub fn expect_one_obrien() {
+  expect family.faces_in(1) == ["1: O'Brien(Ann Bo)", "2: Walter(Ann)"]
+  expect family.organizer().get("/people").json_at("items")
+    == `[{"name":"O'Brien"},{"name":"Walter"}]`
+  expect photos_of("O\u{2bc}Brien", "Walter") == [(1, false)]
+  expect photos_of("OBrien", "Walter").is_empty()
+
+  reply = family.organizer().get("/together?first=O%27Brien&second=O%E2%80%99Brien")
+  expect reply.status() == 400 and reply.text_at("code") == "same_person"
+}
+
+test "a name is the same name whichever apostrophe was typed" {
+  with_server(() => {
+    (ann, bo) = (enrolled("Ann"), enrolled("Bo"))
+    _ = row_of(ann, ["O'Brien", "Walter"])
+    vote_for(bo, 1, "O\u{2019}Brien")
+    expect_one_obrien()
+  })
+}
+
+test "two boxes on one spot aren't rivals over an apostrophe, and each shows it as it was typed" {
+  with_server(() => {
+    (ann, bo) = (enrolled("Ann"), enrolled("Bo"))
+    scan = row_of(ann, ["O'Brien"])
+    _ = draw(bo, scan, (0, 0, 50, 50), "O\u{2019}Brien")
+    expect family.faces_in(scan) == ["1: O'Brien(Ann)", "2: O\u{2019}Brien(Bo)"]
+  })
+}
