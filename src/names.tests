@@ -36,3 +36,24 @@ test "in any name, a letter counts and an invisible character doesn't" (
   expect key(with_char(name, at, invisibles[nth % invisibles.size])) == key(name)
   expect key(with_char(name, at, 'x')) != key(name)
 }
+
+const apostrophes: List<Char> = ['\u{27}', '\u{2018}', '\u{2019}', '\u{2bc}']
+
+test "in any name, an apostrophe counts and its kind doesn't" (name: Text, at: Size, again: Size) {
+  straight = key(with_char(with_char(name, at, '\''), again, '\''))
+  for one in apostrophes {
+    expect key(with_char(name, at, one)) != key(name)
+    for other in apostrophes {
+      expect key(with_char(with_char(name, at, one), again, other)) == straight
+    }
+  }
+}
+
+test "just those four characters count as an apostrophe, and no key has any but the straight one" {
+  for code in 0..0x20000 {
+    c = Char.of(u32(code)) else continue
+    found = key("O{c}Brien")
+    expect (found == key("O'Brien")) == apostrophes.has(c)
+    expect apostrophes[1..].all(curly => not found.contains("{curly}"))
+  }
+}
