@@ -1,7 +1,7 @@
 # Notes
 
 ## Open questions
-- **Are O'Brien and O’Brien one name?** Here the two apostrophes make two names.
+None.
 
 ## Rules that must always hold
 1. A box that's moved to the shared frame and back has exactly the same pixel coordinates.
@@ -13,13 +13,17 @@
 6. Only the family sees the catalog, and only the organizer merges scans.
 7. Two people who are named on the same spot are never listed as together without the photo being marked.
 8. Marking rivals never moves, adds or removes a box, a name or a vote.
+9. A name is found, and counted as one, whichever apostrophe was typed.
 
 ## Other rules
 - A server holds one family, who all see the whole catalog.
 - A person is known only by name. Case, spacing, invisible characters and how an accent was typed don't
   count, so two relatives with one name need something to tell them apart, as in "John (b. 1901)".
+- The apostrophes U+0027, U+2018, U+2019 and U+02BC count as one, though a name is shown as it was
+  typed. OBrien isn't O'Brien.
 - Case follows Unicode's default rules and not Turkish ones, so İPEK and ipek are two names.
-- The organizer is a cousin called "Organizer", with one vote. No two cousins have the same name.
+- The organizer is a cousin called "Organizer", with one vote. A new cousin can't take another's name.
+  Two who were added while their spellings counted as different names stay separate voters.
 - Only the cousin who drew a box can delete it, even if theirs have used up a photo's quota.
 - Scans aren't scaled. A cousin with a finer scan has to scale its numbers before entering them.
 - Boxes are combined if they share at least half of the pixels that they cover together. So a face that

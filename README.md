@@ -136,7 +136,9 @@ functions and tables a route can use, and not what its SQL does with them.
   detached. After each step it's compared with the saved names, and with every photo, scan and search
   (src/regrouping.tests).
 - That the closest boxes are combined first, how ties go, and that a face's oldest box comes first.
-- Which spellings are the same name, paging, and the lists of photos, scans, people and cousins.
+- Which spellings are the same name, such as O'Brien and O’Brien, also in names that an earlier build
+  saved.
+- Paging, and the lists of photos, scans, people and cousins.
 - Who may do the rest, the limits, requests that race, and merges that are cut short by a failure.
 - That no reply tells a stranger anything of the catalog, or a cousin anything of another's token.
 

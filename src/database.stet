@@ -121,5 +121,24 @@ pub Migrations is db.Schema {
         drop function new_key
         """,
     ),
+    // Straightens the saved keys' apostrophes, as `names.key` does, and in the same way as above.
+    db.step(
+      "keys_with_one_apostrophe",
+      """
+        create function new_key(key text) returns text language sql as $$
+          select regexp_replace(key, '[\\u2018\\u2019\\u02bc]', '''', 'g')
+        $$;
+
+        with stale as (delete from tag where name_key <> new_key(name_key) returning *)
+        insert into tag (id, box_id, cousin_id, name, name_key)
+        select id, box_id, cousin_id, name, new_key(name_key) from stale;
+
+        update cousin set name_key = new_key(name_key)
+        where id in (select min(id) from cousin group by new_key(name_key))
+          and new_key(name_key) not in (select name_key from cousin);
+
+        drop function new_key
+        """,
+    ),
   ]
 }

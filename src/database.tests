@@ -95,7 +95,8 @@ test "the upgrade takes the same characters out of a key as the server does" {
     expect rows.size > 7000
     for row in rows {
       [name, key, code] = row.map(value => value else "null") else panic("it has three columns")
-      expect key == if names.key(name) == "{code}." { "{code}." } else { name }
+      is_rewritten = names.key(name) == "{code}." or names.key(name) == "{code}'."
+      expect key == if is_rewritten { names.key(name) } else { name }
     }
   })
 }
@@ -134,6 +135,30 @@ test "cousins whose names differ in an apostrophe stay separate voters, and get 
     expect faces_in(1) == ["1: Rose(D'Arcy D’Arcy O‘Neil O’Neil)"]
     for name in ["D'Arcy", "D\u{2bc}Arcy", "O'Neil", "O\u{2018}Neil", "O\u{2019}Neil"] {
       expect family.organizer().post("/cousins", family.name_body(name)).status() == 409
+    }
+  })
+}
+
+// A box for each name, with the key that it had when apostrophes were kept as typed. The key of
+// U+0149 has an apostrophe that its name hasn't.
+const odd_apostrophes: Sql = """
+  insert into scan (cousin_id, title, width, height) values (1, '', 9, 9);
+  insert into box (scan_id, cousin_id, x, y, width, height) select 1, 1, 0, 0, 1, 1 from generate_series(0, 49);
+  insert into tag (id, box_id, cousin_id, name, name_key) values (50, 50, 1, E'\\u0149', E'\\u02bcn');
+  insert into tag (id, box_id, cousin_id, name, name_key)
+  select row_number() over (), row_number() over (), 1, upper(key), key
+  from string_to_table(E''' \\u2018 \\u2019 \\u02bc \\u02bb \\u201b `', ' ') one,
+    string_to_table(E''' \\u2018 \\u2019 \\u02bc \\u02bb \\u201b `', ' ') other, concat('a', one, 'b', other) key
+  """
+
+test "the upgrade gives each saved name the server's key, and keeps its id and its apostrophes" {
+  test_db.run(main.main, Migrations.steps[..10], inserts: [odd_apostrophes], () => {
+    // Ids say which of a cousin's names is the latest, and which spelling is shown.
+    rows = test_db.rows("select name, name_key from tag where id = box_id")
+    expect Set.of(rows.map(row => row[0] else "null")).size == 50
+    for row in rows {
+      [name, key] = row.map(value => value else "null") else panic("it has two columns")
+      expect key == names.key(name)
     }
   })
 }

@@ -20,10 +20,13 @@ pub fn tidy(name: Str) -> Text {
   unicode.split_where(name, c => c.is_space()).filter(word => not word.is_empty()).join(" ")
 }
 
-// Names have the same key if they differ only in case, spacing, invisible characters or how an
-// accent was typed. Keys are saved, so a change here needs a migration.
+// Names have the same key if they differ only in case, spacing, invisible characters, or how an
+// accent or an apostrophe was typed. Keys are saved, so a change here needs a migration.
 pub fn key(name: Str) -> Text {
-  unicode.name_key(tidy(unicode.split_where(name, c => is_invisible(c)).join("")))
+  folded = unicode.name_key(tidy(unicode.split_where(name, c => is_invisible(c)).join("")))
+
+  // This comes last, since folding the case of ŉ makes a curly apostrophe.
+  unicode.split_where(folded, c => c is '\u{2018}' | '\u{2019}' | '\u{2bc}').join("'")
 }
 
 expect tidy("  Aunt \u{a0} Rose ") == "Aunt Rose"
