@@ -30,6 +30,15 @@ test "a scan's sides are from 1 to 1,000,000 pixels" {
   })
 }
 
+test "a title with a NUL is refused by name" {
+  with_server(() => {
+    ann = enrolled("Ann")
+    reply = ann.post("/scans", `{"width":1,"height":1,"title":"a\u0000b"}`)
+    expect reply.status() == 400 and reply.text_at("field") == "title"
+    expect ann.get("/scans").int_at("items.size") == 0
+  })
+}
+
 test "a retry doesn't enter a scan twice, even if a reply is lost" {
   with_server(() => {
     ann = enrolled("Ann").with_header("idempotency-key", "k")
