@@ -1,4 +1,5 @@
 // Tests of the whole server: against a plain model, and as every kind of caller.
+import json
 import keys
 import sql
 import server/access_test { Customer }
@@ -212,6 +213,48 @@ fn set_up_family(name: Str) -> Customer {
 test "strangers are kept out, only the organizer merges, and nobody changes another's names" {
   set_time_limit(5m)
   access_test.run(with_server, set_up_family, [:shared("/*")], read_rows: test_db.rows)
+}
+
+// ## Every text that a request can carry
+
+type Ascii = u8 where it < 128
+type Padding = Int where 0 <= it <= 250
+
+test "a text is either taken or refused by its field's name" (
+  typed: Text,
+  byte: Ascii,
+  padding: Padding,
+) {
+  set_time_limit(2m)
+  with_server(() => {
+    ann = enrolled("Ann")
+    _ = draw(ann, enter_scan(ann), spots[0])
+    for text in [typed, "{typed}{Char(byte)}{"é".repeat(padding)}"] {
+      (quoted, escaped) = (json.quote(text), text.percent_encode())
+      scan = ann.post("/scans", "\{\"width\":1,\"height\":1,\"title\":{quoted}}")
+      expect (scan.status() == 201) == (text.char_count() <= 200 and not text.has(0))
+      if scan.status() == 201 { expect scan.text_at("title") == text }
+
+      replies = [
+        ("title", scan),
+        ("name", organizer().post("/cousins", family.name_body("cousin {text.size} {text}"))),
+        (
+          "name",
+          ann.post(
+            "/scans/1/boxes",
+            "\{\"x\":0,\"y\":0,\"width\":1,\"height\":1,\"name\":{quoted}}",
+          ),
+        ),
+        ("name", ann.put("/boxes/1/vote", family.name_body(text))),
+        ("first", ann.get("/together?first={escaped}&second=somebody%20else")),
+        ("second", ann.get("/together?first=somebody%20else&second={escaped}")),
+      ]
+
+      for (field, reply) in replies {
+        expect reply.status() < 300 or (reply.status() == 400 and reply.text_at("field") == field)
+      }
+    }
+  })
 }
 
 // ## Secrets
