@@ -85,8 +85,8 @@ rival is off that scan. Other faces leave that field out. The mark follows the p
 Boxes can't tell for certain whether they're around one face. So a baby boxed inside her mother's box
 is marked too, until the boxes are drawn tighter.
 
-**Limits:** sides and offsets of up to 1,000,000 pixels, names of 100 characters, titles of 200, and
-20,000 scans for each cousin. A photo may have 50 scans, 2,000 boxes and 20,000 name tags.
+**Limits:** sides and offsets of up to 1,000,000 pixels, names of 100 characters, titles of 200 with no
+NUL, and 20,000 scans for each cousin. A photo may have 50 scans, 2,000 boxes and 20,000 name tags.
 
 ## What's proved, and what's tested
 

@@ -21,7 +21,8 @@ pub fn add_routes(edit router: http.Router<Text>) {
   router.change("DELETE /scans/:id", delete_scan)
 }
 
-type Title = Text where it.char_count() <= 200
+// Postgres can't store a NUL.
+type Title = Text where it.char_count() <= 200, not it.has(0), "can't have a NUL character"
 
 data NewScan is Json { title: Title = "", width: Length, height: Length }
 
