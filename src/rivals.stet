@@ -105,12 +105,6 @@ proof fn when_names_differ(a: Face, b: Face) {
       and (a.names.size > 1 or not b.is_only_called(a.names.keys()[0])))
 
   prove every key in a.names.keys() { a.is_called(key) }
-  prove every key in b.names.keys() { b.is_called(key) }
-  prove if a.names.size > 1 {
-    a.names.keys()[0] != a.names.keys()[1]
-      and a.is_called(a.names.keys()[0])
-      and a.is_called(a.names.keys()[1])
-  }
 
   prove if b.names.size > 1 {
     b.names.keys()[0] != b.names.keys()[1]
@@ -166,16 +160,4 @@ pub proof fn one_spot_is_never_agreed(faces: [Face], first: Text, second: Text, 
   require any face in faces { face.is_called_at(first, a) }
   require any face in faces { face.is_called_at(second, b) }
   claim together(faces, first, second) != :agreed
-
-  prove every i in 0..faces.size {
-    every j in 0..faces.size {
-      if faces[i].is_called_at(first, a) and faces[j].is_called_at(second, b) {
-        are_rivals(faces[i].boxes, faces[j].boxes)
-      }
-    }
-  }
-
-  prove any face in faces {
-    face.is_called(first) and (face.is_called(second) or face.rival_box_id is not none)
-  }
 }
