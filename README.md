@@ -142,5 +142,7 @@ functions and tables a route can use, and not what its SQL does with them.
 - Who may do the rest, the limits, requests that race, and merges that are cut short by a failure.
 - That no reply tells a stranger anything of the catalog, or a cousin anything of another's token.
 
-To run all of it: `stet prove --thorough`, and then `stet test --thorough --scripts`. The script needs
-psql.
+To run all of it: `stet prove --thorough`, and then `stet test --thorough --scripts`. The scripts need
+psql. The longest searches take most of a minute, so they're run by hand, after `stet build`:
+
+    DATA=$(mktemp -d) PORT=8081 PROGRAM=tmp/main kit/bin/with-database slow/long-searches.py

@@ -1,48 +1,10 @@
 #!/usr/bin/env python3
-"""Runs the built server: cousins who all write at once, the largest photos, and the longest searches."""
-import http.client
-import json
-import os
+"""Runs the built server: cousins who all write at once, and the largest photos."""
 import random
-import subprocess
-import time
 from concurrent.futures import ThreadPoolExecutor
 from urllib.parse import quote
 
-ORGANIZER = "the-organizers-token-for-this-script"
-
-
-def call(token, method, path, body=None, status=None):
-    connection = http.client.HTTPConnection("127.0.0.1", int(os.environ["PORT"]), timeout=60)
-    headers = {"Authorization": f"Bearer {token}", "Content-Type": "application/json"}
-    connection.request(method, path, None if body is None else json.dumps(body), headers)
-    reply = connection.getresponse()
-    text = reply.read()
-    connection.close()
-    assert (reply.status == status if status else reply.status < 300), (path, reply.status, text)
-    return json.loads(text) if text else None
-
-
-def timed(token, method, path, body=None, status=None):
-    began = time.monotonic()
-    result = call(token, method, path, body, status)
-    print(f"{method} {path[:40]}: {time.monotonic() - began:.2f} s")
-    return result
-
-
-def wait_for(server):
-    for _ in range(600):
-        assert server.poll() is None, "the server has stopped"
-        try:
-            return call(ORGANIZER, "GET", "/cousins")
-        except ConnectionError:
-            time.sleep(0.1)
-    raise AssertionError("the server didn't start")
-
-
-def run_sql(statements):
-    """Adds rows that would take minutes through the API."""
-    subprocess.run(["psql", os.environ["DATABASE_URL"], "-q", "-v", "ON_ERROR_STOP=1", "-c", statements], check=True)
+from harness import ORGANIZER, call, run_sql, running_server, timed
 
 
 def layout(scans):
@@ -155,57 +117,9 @@ def crowded_faces():
         assert sum(len(face["boxes"]) for face in faces_of_row(lefts)) == 2000
 
 
-def photos_of(first, second, limit=25):
-    """The ids on every page of a search."""
-    ids, after = [], ""
-    while after is not None:
-        page = call(ORGANIZER, "GET", f"/together?first={first}&second={second}&limit={limit}&after={after}")
-        ids += [item["photo_id"] for item in page["items"]]
-        after = page.get("next")
-    return ids
-
-
-def add_photos(count, boxes, names):
-    """Adds photos of one scan each. Cousins give every box all of these names."""
-    run_sql(f"""
-        with scans as (
-          insert into scan (cousin_id, title, width, height)
-          select 2, '', 2000, 1 from generate_series(1, {count}) returning id
-        ), boxes as (
-          insert into box (scan_id, cousin_id, x, y, width, height)
-          select id, 2, n - 1, 0, 1, 1 from scans, generate_series(1, {boxes}) n returning id
-        )
-        insert into tag (box_id, cousin_id, name, name_key)
-        select id, cousin, name, name from boxes, unnest(array{names}) with ordinality given(name, cousin)
-        """)
-
-
-def search_of_large_photos():
-    add_photos(20, 2000, ["ada", "ben"] + [str(n) + "𝄞" * 99 for n in range(8)])
-    assert len(photos_of("ada", "ben")) == 20
-
-
-def search_for_twins():
-    """In all but the last photo, the cousins can't agree which twin the one face is."""
-    add_photos(5000, 1, ["dot", "flo"])
-    add_photos(1, 2, ["dot", "flo"])
-    assert len(photos_of("dot", "flo", limit=1)) == 1
-
-
-def main():
-    server = subprocess.Popen([os.environ["PROGRAM"]], env={**os.environ, "ORGANIZER_TOKEN": ORGANIZER})
-    try:
-        wait_for(server)
-        cousins_at_once()
-        largest_photo()
-        faces_on_one_spot()
-        faces_that_nearly_join()
-        crowded_faces()
-        search_for_twins()
-        search_of_large_photos()
-    finally:
-        server.terminate()
-        server.wait()
-
-
-main()
+with running_server():
+    cousins_at_once()
+    largest_photo()
+    faces_on_one_spot()
+    faces_that_nearly_join()
+    crowded_faces()
