@@ -14,6 +14,8 @@ database:
     stet run
 
 `stet release` builds a program that uses the database in DATABASE_URL, and listens on HOST and PORT.
+Stop the old build before you start a new one. The new one updates how saved names are compared just
+once, as it starts, so it may not find a name that the old one saves after that.
 
 ## Try it
 
