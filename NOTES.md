@@ -4,7 +4,7 @@
 None.
 
 ## Rules that must always hold
-1. A box that's moved to the shared frame and back has exactly the same pixel coordinates.
+1. At any scale, a box that's moved to the shared frame and back has exactly the same pixel coordinates.
 2. Boxes are combined only when they overlap enough and come from different scans.
 3. Each cousin has one vote per face.
 4. A merge never discards a dissenting name. Only the cousin who gave a name can take it back.
@@ -14,6 +14,10 @@ None.
 7. Two people who are named on the same spot are never listed as together without the photo being marked.
 8. Marking rivals never moves, adds or removes a box, a name or a vote.
 9. A name is found, and counted as one, whichever apostrophe was typed.
+10. A carried face's rectangle covers the whole box, with no row or column to spare.
+11. Multiplying all of a photo's scales and offsets by one whole number, within the limits, changes no
+    face's boxes, votes or mark, and nothing that a scan shows.
+12. A merge that's refused changes nothing.
 
 ## Other rules
 - A server holds one family, who all see the whole catalog.
@@ -25,11 +29,16 @@ None.
 - The organizer is a cousin called "Organizer", with one vote. A new cousin can't take another's name.
   Two who were added while their spellings counted as different names stay separate voters.
 - Only the cousin who drew a box can delete it, even if theirs have used up a photo's quota.
-- Scans aren't scaled. A cousin with a finer scan has to scale its numbers before entering them.
+- A scale that a merge leaves out is 1, even if the scan had another. New scans have 1, and so do
+  those that were saved before there were scales.
+- Lining up rounds an offset that ends in a half to the lower number, so -0.5 is -1. Only the offset is
+  saved, so deleting either box later moves nothing.
+- In a merge, null isn't a way to leave out `scale`, `x`, `y` or `line_up`. It gets 400.
+- If one box of a `line_up` doesn't exist and the other is on the wrong scan, the merge gets 404.
 - Boxes are combined if they share at least half of the pixels that they cover together. So a face that
   a crop has cut by more than half stays apart from the whole one.
 - A merged photo keeps the lowest of its parts' ids, and the others get 404. A detached scan gets a
-  new photo id, and loses its turn and offset.
+  new photo id, and loses its turn, scale and offset.
 - A name stays with the box that it was given on. So it follows that box if its scan is detached, or
   if a closer box is drawn and takes its place in the face.
 - If a merge joins boxes that one cousin named differently, their latest name gets the vote. The others
@@ -40,7 +49,8 @@ None.
 - Two boxes around one face on the same scan are two faces, each with its own names and votes. No box
   is refused for being on another's spot.
 - A face is placed in the shared frame by its oldest box. A scan shows its own box if it has one, and
-  otherwise the oldest that reaches it, which isn't trimmed to the scan's edge.
+  otherwise the oldest that reaches it, which isn't trimmed to the scan's edge. A box reaches a scan if
+  they share one pixel of the frame.
 - If two boxes match a third equally well, to a millionth, the older one is combined with it. Of
   any two pairs that tie, the one that was complete first goes first.
 - A majority settles nothing. A name with a minority of the votes, or none, still makes a dispute, and
