@@ -140,5 +140,14 @@ pub Migrations is db.Schema {
         drop function new_key
         """,
     ),
+    // An older build would ignore the scales, so a vote there could replace another face's names.
+    db.step(
+      "add_scan_scale",
+      """
+        alter table scan
+          add column scale bigint not null default 1 check (scale between 1 and 1000),
+          add constraint scaled_sides check (greatest(width, height) * scale <= 1000000)
+        """,
+    ).block_rollback(),
   ]
 }

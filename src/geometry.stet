@@ -7,11 +7,16 @@ import sql { Row }
 pub type Length = Int where 1 <= it <= 1_000_000
 pub type Offset = Int where -1_000_000 <= it <= 1_000_000
 pub type QuarterTurns = Int where 0 <= it <= 3
+pub type Scale = Int where 1 <= it <= 1000
 
 pub data Dimensions { width: Length, height: Length }
 pub Dimensions is Row
 
 spec fn Dimensions.has_pixel(self, x: Int, y: Int) -> Bool { 0 <= x < @width and 0 <= y < @height }
+
+pub fn Dimensions.fits_at(self, scale: Scale) -> Bool {
+  @width * scale <= 1_000_000 and @height * scale <= 1_000_000
+}
 
 // Covers the pixels from (x, y) up to, but not including, (x + width, y + height).
 pub data Rect { x: Int, y: Int, width: Length, height: Length }
@@ -22,9 +27,16 @@ pub spec fn Rect.has_pixel(self, x: Int, y: Int) -> Bool {
   @x <= x < @x + @width and @y <= y < @y + @height
 }
 
-// How a scan lies in the shared frame. It's turned clockwise, and then the top left corner of the
-// turned scan is put at (x, y).
-pub data Placement { scan: Dimensions, quarter_turns: QuarterTurns, x: Offset, y: Offset }
+// How a scan lies in the shared frame. It's turned clockwise, each of its pixels becomes a square
+// of `scale` by `scale`, and then its top left corner is put at (x, y).
+pub data Placement {
+  scan: Dimensions,
+  quarter_turns: QuarterTurns,
+  scale: Scale,
+  x: Offset,
+  y: Offset,
+} where scan.fits_at(scale)
+
 pub Placement is Row
 
 // Where one pixel of a scan goes, a quarter turn at a time. Each turn makes the bottom row the left
@@ -33,38 +45,53 @@ spec fn turn_pixel(x: Int, y: Int, width: Int, height: Int, turns: Int) -> (Int,
   if turns <= 0 { (x, y) } else { turn_pixel(height - 1 - y, x, height, width, turns - 1) }
 }
 
-// Whether the two rectangles have the same sides, and cover the same pixels of the print.
-pub spec fn Placement.puts_at(self, on_scan: Rect, in_frame: Rect) -> Bool {
-  (width, height) = (on_scan.width, on_scan.height)
-  sides = if @quarter_turns % 2 == 0 { (width, height) } else { (height, width) }
-  (in_frame.width, in_frame.height) == sides and every x: Int, y: Int {
-    (turned_x, turned_y) = turn_pixel(x, y, @scan.width, @scan.height, @quarter_turns)
-    in_frame.has_pixel(turned_x + @x, turned_y + @y) == on_scan.has_pixel(x, y)
-  }
+// Whether the square that a pixel of the scan becomes shares a pixel of the frame with `rect`.
+spec fn Placement.lands_on(self, x: Int, y: Int, rect: Rect) -> Bool {
+  (turned_x, turned_y) = turn_pixel(x, y, @scan.width, @scan.height, @quarter_turns)
+  (left, top) = (turned_x * @scale + @x, turned_y * @scale + @y)
+  rect.x - @scale < left < rect.x + rect.width and rect.y - @scale < top < rect.y + rect.height
 }
 
+// Whether `on_scan` has every pixel that lands on `in_frame`, and no other.
+pub spec fn Placement.just_covers(self, on_scan: Rect, in_frame: Rect) -> Bool {
+  every x: Int, y: Int { on_scan.has_pixel(x, y) == @lands_on(x, y, in_frame) }
+}
+
+// Whether the two rectangles are exactly the same part of the print.
+pub spec fn Placement.puts_at(self, on_scan: Rect, in_frame: Rect) -> Bool {
+  (width, height) = (on_scan.width * @scale, on_scan.height * @scale)
+  sides = if @quarter_turns % 2 == 0 { (width, height) } else { (height, width) }
+  (in_frame.width, in_frame.height) == sides and @just_covers(on_scan, in_frame)
+}
+
+// `rect` can't be larger than the scan.
 pub fn Placement.to_frame(self, rect: Rect) -> Rect {
   claim @puts_at(rect, result)
 
-  turned = turn(rect, @scan, @quarter_turns)
-  Rect { ..turned, x: turned.x + @x, y: turned.y + @y }
+  Rect { x, y, width, height } = turn(rect, @scan, @quarter_turns)
+  Rect { x: x * @scale + @x, y: y * @scale + @y, width: width * @scale, height: height * @scale }
 }
 
-// The result lies partly or wholly off the scan, if `rect` is in a part that was cropped away.
+// The smallest rectangle of the scan's whole pixels that covers `rect`. It lies partly or wholly
+// off the scan, if `rect` is in a part that was cropped away.
 pub fn Placement.to_scan(self, rect: Rect) -> Rect {
-  claim @puts_at(result, rect)
+  claim @just_covers(result, rect)
 
-  unshifted = Rect { ..rect, x: rect.x - @x, y: rect.y - @y }
-  turn(unshifted, @turned_dimensions(), (4 - @quarter_turns) % 4)
+  (x, width) = whole_pixels(rect.x - @x, rect.width, @scale)
+  (y, height) = whole_pixels(rect.y - @y, rect.height, @scale)
+  turn(Rect { x, y, width, height }, @turned_dimensions(), (4 - @quarter_turns) % 4)
 }
 
-// Whether some pixel of the scan lands in `rect`, which is in the frame.
+// The first of a scan's columns or rows that a run of the frame's touches, and how many it touches.
+fn whole_pixels(start: Int, length: Length, scale: Scale) -> (Int, Length) {
+  first = start.floor_div(scale)
+  (first, (start + length).ceil_div(scale) - first)
+}
+
+// Whether some pixel of the scan lands on `rect`, which is in the frame.
 pub spec fn Placement.reaches(self, rect: Rect) -> Bool {
   any x in 0..@scan.width {
-    any y in 0..@scan.height {
-      (turned_x, turned_y) = turn_pixel(x, y, @scan.width, @scan.height, @quarter_turns)
-      rect.has_pixel(turned_x + @x, turned_y + @y)
-    }
+    any y in 0..@scan.height { @lands_on(x, y, rect) }
   }
 }
 
@@ -101,12 +128,14 @@ fn turn(rect: Rect, picture: Dimensions, quarter_turns: QuarterTurns) -> Rect {
 
 pub proof fn round_trip_is_exact(placement: Placement, rect: Rect) {
   claim placement.to_scan(placement.to_frame(rect)) == rect
-  claim placement.to_frame(placement.to_scan(rect)) == rect
+
+  // A coarser scan can't show all that the frame can.
+  claim if placement.scale == 1 { placement.to_frame(placement.to_scan(rect)) == rect }
 }
 
-// So `puts_at` leaves no room for a box to be a pixel off.
+// So `just_covers` leaves no room for a box to be a pixel off.
 pub proof fn same_pixels_same_rect(placement: Placement, a: Rect, b: Rect, in_frame: Rect) {
-  require placement.puts_at(a, in_frame) and placement.puts_at(b, in_frame)
+  require placement.just_covers(a, in_frame) and placement.just_covers(b, in_frame)
   claim a == b
 
   prove b.has_pixel(a.x, a.y) and a.has_pixel(b.x, b.y)
@@ -118,13 +147,10 @@ pub proof fn one_place_in_frame(placement: Placement, on_scan: Rect, a: Rect, b:
   require placement.puts_at(on_scan, a) and placement.puts_at(on_scan, b)
   claim a == b
 
-  // Both have the same sides, and two opposite corners of the box.
-  Placement { scan, quarter_turns, x, y } = placement
+  // Both have the same sides, and reach two opposite corners of the box.
   (right, bottom) = (on_scan.x + on_scan.width - 1, on_scan.y + on_scan.height - 1)
-  first = turn_pixel(on_scan.x, on_scan.y, scan.width, scan.height, quarter_turns)
-  last = turn_pixel(right, bottom, scan.width, scan.height, quarter_turns)
-  prove a.has_pixel(first.0 + x, first.1 + y) and b.has_pixel(first.0 + x, first.1 + y)
-  prove a.has_pixel(last.0 + x, last.1 + y) and b.has_pixel(last.0 + x, last.1 + y)
+  prove placement.lands_on(on_scan.x, on_scan.y, a) and placement.lands_on(on_scan.x, on_scan.y, b)
+  prove placement.lands_on(right, bottom, a) and placement.lands_on(right, bottom, b)
 }
 
 // Whether all of `rect` is on a scan of this size.

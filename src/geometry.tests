@@ -1,8 +1,10 @@
+import ./plain
+
 const scan = Dimensions { width: 100, height: 60 }
 const near_top_left = Rect { x: 10, y: 5, width: 30, height: 20 }
 
-fn placed(quarter_turns: QuarterTurns) -> Placement {
-  Placement { scan, quarter_turns, x: 1000, y: -2000 }
+fn placed(quarter_turns: QuarterTurns, scale: Scale = 1) -> Placement {
+  Placement { scan, quarter_turns, scale, x: 1000, y: -2000 }
 }
 
 test "a box goes round the corners clockwise" {
@@ -12,9 +14,43 @@ test "a box goes round the corners clockwise" {
   expect placed(3).to_frame(near_top_left) == Rect { x: 1005, y: -1940, width: 20, height: 30 }
 }
 
+test "a scale multiplies a turned box, but not its scan's offset" {
+  expect placed(1, 3).to_frame(near_top_left) == Rect { x: 1105, y: -1970, width: 60, height: 90 }
+}
+
 test "a box comes back as it was" (placement: Placement, x: Offset, y: Offset, size: Dimensions) {
   rect = Rect { x, y, width: size.width, height: size.height }
-  expect placement.to_scan(placement.to_frame(rect)) == rect
+  unscaled = Placement { ..placement, scale: 1 }
+  expect unscaled.to_scan(unscaled.to_frame(rect)) == rect
+  if size.fits_at(placement.scale) { expect placement.to_scan(placement.to_frame(rect)) == rect }
+}
+
+test "the largest box can be carried to the coarsest scan" {
+  rect = Rect { x: 1001, y: -2001, width: 1_000_000, height: 1_000_000 }
+  expect placed(0, 1000).to_scan(rect) == Rect { x: 0, y: -1, width: 1001, height: 1001 }
+}
+
+type Near = Int where -6 <= it <= 6
+type Short = Int where 1 <= it <= 4
+data SmallRect { x: Near, y: Near, width: Short, height: Short }
+
+fn as_area(rect: Rect) -> plain.Area { (rect.x, rect.y, rect.width, rect.height) }
+
+test "moving a box agrees with moving its pixels" (
+  laid: SmallRect,
+  turns: QuarterTurns,
+  scale: Short,
+  box: SmallRect,
+) {
+  SmallRect { x, y, width, height } = laid
+  placement = Placement { scan: Dimensions { width, height }, quarter_turns: turns, scale, x, y }
+  layout = plain.Layout { width, height, turns, scale, x, y }
+  rect = Rect { x: box.x, y: box.y, width: box.width, height: box.height }
+  pixels = plain.pixels_in(as_area(rect))
+
+  expect plain.pixels_in(as_area(placement.to_frame(rect))) == layout.in_frame(as_area(rect))
+  expect as_area(placement.to_scan(rect)) == layout.on_scan(pixels)
+  expect placement.shows_part_of(rect) == layout.covered().has_any(pixels)
 }
 
 test "a box may touch the edges of its scan, but not cross them" {

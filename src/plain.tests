@@ -21,23 +21,23 @@ pub fn area_around(pixels: Pixels) -> Area {
 }
 
 // A scan's own width and height, and how a merge has laid it in the shared frame.
-pub data Layout { width: Int, height: Int, turns: Int = 0, x: Int = 0, y: Int = 0 }
+pub data Layout { width: Int, height: Int, turns: Int = 0, scale: Int = 1, x: Int = 0, y: Int = 0 }
 
 pub fn Layout.in_frame(self, on_scan: Area) -> Pixels {
-  Set.of(pixels_in(on_scan).keys().map(pixel => {
+  Set.of(pixels_in(on_scan).keys().flat_map(pixel => {
     var at = pixel, sides = (@width, @height)
     for _ in 0..@turns {
       at = (sides.1 - 1 - at.1, at.0)
       sides = (sides.1, sides.0)
     }
 
-    (at.0 + @x, at.1 + @y)
+    pixels_in((at.0 * @scale + @x, at.1 * @scale + @y, @scale, @scale)).keys()
   }))
 }
 
 pub fn Layout.on_scan(self, in_frame: Pixels) -> Area {
   area_around(Set.of(in_frame.keys().map(pixel => {
-    var at = (pixel.0 - @x, pixel.1 - @y)
+    var at = ((pixel.0 - @x).floor_div(@scale), (pixel.1 - @y).floor_div(@scale))
     var sides = if @turns % 2 == 0 { (@width, @height) } else { (@height, @width) }
     for _ in 0..@turns {
       at = (at.1, sides.0 - 1 - at.0)

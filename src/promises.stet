@@ -24,7 +24,7 @@ pub proof fn boxes_are_shown_as_drawn(saved: Saved, photo: Photo, reply: PhotoVi
   }
 
   prove every placement: Placement, a: Rect, b: Rect, in_frame: Rect {
-    if placement.puts_at(a, in_frame) and placement.puts_at(b, in_frame) { a == b }
+    if placement.just_covers(a, in_frame) and placement.just_covers(b, in_frame) { a == b }
   } by {
     geometry.same_pixels_same_rect(placement, a, b, in_frame)
   }

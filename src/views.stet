@@ -47,7 +47,7 @@ pub data ScanView {
 pub ScanView is Json
 
 // `rect` is in this scan's pixels. If the face is `carried`, that comes from another scan's box,
-// whose id is `box_id`, and it may reach past this scan's edge.
+// whose id is `box_id`. It's then rounded outward to whole pixels, and may reach past the edge.
 pub data FaceOnScan {
   rect: Rect,
   box_id: Int,
@@ -110,7 +110,7 @@ spec fn FaceOnScan.shows(self, scan: Scan, face: Face) -> Bool {
   (any at, box in face.boxes {
     is_box_to_show(scan, face.boxes, at)
       and @box_id == box.id
-      and scan.placement.puts_at(@rect, box.mark.rect)
+      and scan.placement.just_covers(@rect, box.mark.rect)
       and @carried == (box.mark.scan_id != scan.id)
   })
     and @cut_off == not scan.placement.scan.holds(@rect)
@@ -160,7 +160,7 @@ pub fn of_photo(photo: Photo) -> PhotoView {
 }
 
 spec fn PlacedScan.shows(self, scan: Scan) -> Bool {
-  Placement { scan: size, quarter_turns, x, y } = scan.placement
+  Placement { scan: size, quarter_turns, x, y, .. } = scan.placement
   @id == scan.id
     and @title == scan.title
     and @width == size.width
@@ -266,7 +266,7 @@ spec fn BoxView.shows(self, photo: Photo, box: FaceBox) -> Bool {
   photo.scans.get(box.mark.scan_id) is some(scan)
     and @id == box.id
     and @scan_id == scan.id
-    and scan.placement.puts_at(@rect, box.mark.rect)
+    and scan.placement.just_covers(@rect, box.mark.rect)
 }
 
 fn of_box(photo: Photo, box: FaceBox) -> BoxView {
