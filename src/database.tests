@@ -162,3 +162,28 @@ test "the upgrade gives each saved name the server's key, and keeps its id and i
     }
   })
 }
+
+// A photo whose two scans were merged before there were scales.
+const unscaled_scans: Sql = """
+  insert into scan (cousin_id, title, width, height, photo_id, quarter_turns, x, y)
+  values (1, '', 1000000, 800, 1, 0, 0, 0), (1, '', 400, 600, 1, 1, 200, 100);
+  insert into box (scan_id, cousin_id, x, y, width, height)
+  values (1, 1, 300, 200, 100, 120), (2, 1, 102, 395, 120, 100)
+  """
+
+test "scans that were saved before there were scales have scale 1" {
+  test_db.run(main.main, Migrations.steps[..11], inserts: [unscaled_scans], () => {
+    reply = family.organizer().get("/photos/1")
+    expect reply.int_at("scans.0.scale") == 1 and reply.int_at("scans.1.scale") == 1
+    expect faces_in(1) == ["1+2:"]
+  })
+}
+
+test "a saved scan is never scaled past the limit" {
+  with_server(() => {
+    _ = enter_scan(enrolled("Ann"), 5, 2000)
+    expect not commits(["update scan set scale = 501"])
+      and not commits(["update scan set scale = 0"])
+    expect commits(["update scan set scale = 500"])
+  })
+}

@@ -3,7 +3,7 @@ import json
 import keys { FakeKeys }
 import sql
 import server/db { Schema }
-import server/scenarios { TestClient, as_user }
+import server/scenarios { Reply, TestClient, as_user }
 import server/test_db
 import ./database
 import ./main
@@ -86,12 +86,21 @@ pub fn faces_in(photo: Int) -> List<Text> {
 // A scan's id, quarter turns, x and y.
 pub type Laid = (Int, Int, Int, Int)
 
-pub fn merge_body(scans: [Laid]) -> Text {
-  items = scans.map(((id, turns, x, y)) => {
-    json.object().put("id", id).put("quarter_turns", turns).put("x", x).put("y", y).finish()
-  })
+// One scan of a merge, whose scale is left out.
+pub fn at(id: Int, x: Int, y: Int, turns: Int = 0) -> json.Writer {
+  json.object().put("id", id).put("quarter_turns", turns).put("x", x).put("y", y)
+}
 
-  "\{\"scans\":[{items.join(",")}]}"
+pub fn scaled(take scan: json.Writer, scale: Int) -> json.Writer { scan.put("scale", scale) }
+
+fn layout_body(scans: [json.Writer]) -> Text {
+  "\{\"scans\":[{scans.map(scan => (copy scan).finish()).join(",")}]}"
+}
+
+pub fn post_merge(scans: [json.Writer]) -> Reply { organizer().post("/merges", layout_body(scans)) }
+
+pub fn merge_body(scans: [Laid]) -> Text {
+  layout_body(scans.map(((id, turns, x, y)) => at(id, x, y, turns)))
 }
 
 // Returns the photo's id.

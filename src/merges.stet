@@ -7,7 +7,7 @@ import server/http
 import server/verbs { Verbs }
 import ./access { Organizer }
 import ./catalog
-import ./geometry { Offset, QuarterTurns }
+import ./geometry { Dimensions, Offset, Placement, QuarterTurns, Scale }
 import ./quotas
 
 pub fn add_routes(edit router: http.Router<Text>) {
@@ -17,7 +17,7 @@ pub fn add_routes(edit router: http.Router<Text>) {
   router.change("POST /scans/:id/detach", detach)
 }
 
-data Placed { id: Int, quarter_turns: QuarterTurns, x: Offset, y: Offset }
+data Placed { id: Int, quarter_turns: QuarterTurns, scale: Scale = 1, x: Offset, y: Offset }
 type Layout = List<Placed> where 1 <= it.size <= 50, "must list 1 to 50 scans"
 
 data NewMerge is Json { scans: Layout }
@@ -33,7 +33,8 @@ fn merge(organizer: Organizer, edit tx: Tx, new: NewMerge) -> InPhoto {
     fail error.bad_request("a scan is listed twice", code: "scan_repeated")
   }
 
-  photo_ids = ids.map(id => catalog.scan(edit tx, id).photo_id)
+  saved = ids.map(id => catalog.scan(edit tx, id))
+  photo_ids = saved.map(scan => scan.photo_id)
 
   // A scan that was left out would stay where it was in a frame that no longer exists.
   left_out = tx.one<Int>("""
@@ -44,16 +45,29 @@ fn merge(organizer: Organizer, edit tx: Tx, new: NewMerge) -> InPhoto {
   }
 
   photo_id = photo_ids.min() else panic("a layout has a scan")
-  for scan in new.scans { place(organizer, edit tx, scan, photo_id) }
+  for at, scan in new.scans {
+    place(organizer, edit tx, scan.id, placement_of(scan, saved[at].placement.scan), photo_id)
+  }
+
   quotas.check_photo(edit tx, photo_id)
   InPhoto { photo_id }
 }
 
-fn place(organizer: Organizer, edit tx: Tx, scan: Placed, photo_id: Int) {
+fn placement_of(scan: Placed, size: Dimensions) -> Placement {
+  Placed { quarter_turns, scale, x, y, .. } = scan
+  if not size.fits_at(scale) {
+    fail error.bad_request("a side may be at most 1,000,000 once it's scaled", code: "too_large")
+  }
+
+  Placement { scan: size, quarter_turns, scale, x, y }
+}
+
+fn place(organizer: Organizer, edit tx: Tx, id: Int, placement: Placement, photo_id: Int) {
+  Placement { quarter_turns, scale, x, y, .. } = placement
   tx.must_change("""
     update {access.scans_to_place(organizer)}
-    set photo_id = {photo_id}, quarter_turns = {scan.quarter_turns}, x = {scan.x}, y = {scan.y}
-    where id = {scan.id}
+    set photo_id = {photo_id}, quarter_turns = {quarter_turns}, scale = {scale}, x = {x}, y = {y}
+    where id = {id}
     """)
 }
 
@@ -72,6 +86,7 @@ fn detach(organizer: Organizer, edit tx: Tx, id: Int) -> InPhoto {
 fn place_alone(organizer: Organizer, edit tx: Tx, id: Int) -> Int {
   error.found(tx.execute_one<Int>("""
     update {access.scans_to_place(organizer)}
-    set photo_id = default, quarter_turns = 0, x = 0, y = 0 where id = {id} returning photo_id
+    set photo_id = default, quarter_turns = 0, scale = 1, x = 0, y = 0
+    where id = {id} returning photo_id
     """))
 }

@@ -93,8 +93,8 @@ fn Model.face_view(self, face: [Drawn]) -> FaceView {
 
 pub fn Model.photo_view(self, photo: Int) -> PhotoView {
   scans = @scans_in(photo).map(scan => {
-    Layout { width, height, turns, x, y, .. } = scan.layout
-    PlacedScan { id: scan.id, title: "", width, height, quarter_turns: turns, x, y }
+    Layout { width, height, turns, scale, x, y } = scan.layout
+    PlacedScan { id: scan.id, title: "", width, height, quarter_turns: turns, scale, x, y }
   })
 
   PhotoView { id: photo, scans, faces: @faces(photo).map(face => @face_view(face)) }

@@ -14,6 +14,7 @@ pub data PlacedScan {
   width: Int,
   height: Int,
   quarter_turns: Int,
+  scale: Int,
   x: Int,
   y: Int,
 }
@@ -160,12 +161,13 @@ pub fn of_photo(photo: Photo) -> PhotoView {
 }
 
 spec fn PlacedScan.shows(self, scan: Scan) -> Bool {
-  Placement { scan: size, quarter_turns, x, y, .. } = scan.placement
+  Placement { scan: size, quarter_turns, scale, x, y } = scan.placement
   @id == scan.id
     and @title == scan.title
     and @width == size.width
     and @height == size.height
     and @quarter_turns == quarter_turns
+    and @scale == scale
     and @x == x
     and @y == y
 }
@@ -178,6 +180,7 @@ fn of_placed_scan(scan: Scan) -> PlacedScan {
     width: placement.scan.width,
     height: placement.scan.height,
     quarter_turns: placement.quarter_turns,
+    scale: placement.scale,
     x: placement.x,
     y: placement.y,
   }
