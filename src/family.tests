@@ -7,7 +7,7 @@ import server/scenarios { Reply, TestClient, as_user }
 import server/test_db
 import ./database
 import ./main
-import ./views { PhotoView }
+import ./views { Fit, PhotoView }
 
 const organizer_token: Str = "the organizer's token for tests"
 
@@ -98,6 +98,12 @@ fn layout_body(scans: [json.Writer]) -> Text {
 }
 
 pub fn post_merge(scans: [json.Writer]) -> Reply { organizer().post("/merges", layout_body(scans)) }
+
+// Each scan's id, x, y, boxes and combined, from the reply to a merge.
+pub fn fits(reply: Reply) -> List<(Int, Int, Int, Int, Int)> {
+  json.decode<List<Fit>>(reply.json_at("scans"))
+    .map(fit => (fit.id, fit.x, fit.y, fit.boxes, fit.combined))
+}
 
 pub fn merge_body(scans: [Laid]) -> Text {
   layout_body(scans.map(((id, turns, x, y)) => at(id, x, y, turns)))

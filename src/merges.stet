@@ -9,6 +9,7 @@ import ./access { Organizer }
 import ./catalog
 import ./geometry { Dimensions, Offset, Placement, QuarterTurns, Scale }
 import ./quotas
+import ./views { Fit }
 
 pub fn add_routes(edit router: http.Router<Text>) {
   claim before http.Router.adds(_, route, _) { route.entry is :staff }
@@ -21,11 +22,12 @@ data Placed { id: Int, quarter_turns: QuarterTurns, scale: Scale = 1, x: Offset,
 type Layout = List<Placed> where 1 <= it.size <= 50, "must list 1 to 50 scans"
 
 data NewMerge is Json { scans: Layout }
+data Merged is Json { photo_id: Int, scans: List<Fit> }
 data InPhoto is Json { photo_id: Int }
 
 // The request lays out the whole photo, so the same route corrects an earlier merge, and stands a
 // lone sideways scan upright. The photo keeps the lowest of its parts' ids.
-fn merge(organizer: Organizer, edit tx: Tx, new: NewMerge) -> InPhoto {
+fn merge(organizer: Organizer, edit tx: Tx, new: NewMerge) -> Merged {
   claim never uses Db.write except [place]
 
   ids = new.scans.map(scan => scan.id)
@@ -50,7 +52,8 @@ fn merge(organizer: Organizer, edit tx: Tx, new: NewMerge) -> InPhoto {
   }
 
   quotas.check_photo(edit tx, photo_id)
-  InPhoto { photo_id }
+  photo = catalog.photo(edit tx, photo_id)
+  Merged { photo_id, scans: ids.map(id => views.fit_of(photo, photo.scans[id])) }
 }
 
 fn placement_of(scan: Placed, size: Dimensions) -> Placement {

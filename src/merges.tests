@@ -37,6 +37,17 @@ test "a sideways crop's names join the whole print's, and its boxes keep their p
   })
 }
 
+test "a merge's reply says how well each scan fits, in the request's order" {
+  with_server(() => {
+    ann = enrolled("Ann")
+    scans = [portrait(ann, "Rose"), portrait(ann, "Rose"), enter_scan(ann)]
+    _ = draw(ann, scans[0], (500, 100, 50, 50))
+    expect organizer().post("/merges", merge_body([(3, 0, 7, 8), (1, 0, 0, 0), (2, 0, -1, 2)])).body
+      == `{"photo_id":1,"scans":[{"id":3,"x":7,"y":8,"boxes":0,"combined":0},`
+        + `{"id":1,"x":0,"y":0,"boxes":2,"combined":1},{"id":2,"x":-1,"y":2,"boxes":1,"combined":1}]}`
+  })
+}
+
 test "a cousin who named two merged boxes has one vote, and both names stay until they choose" {
   with_server(() => {
     ann = enrolled("Ann")

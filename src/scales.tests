@@ -3,7 +3,7 @@ import json
 import keys
 import server/scenarios { TestClient }
 import ./family {
-  Area, area_json, at, draw, enrolled, enter_scan, faces_in, organizer, photos_of, post_merge,
+  Area, area_json, at, draw, enrolled, enter_scan, faces_in, fits, organizer, photos_of, post_merge,
   scaled, server_keys, with_server,
 }
 import ./views { PhotoView, ScanView }
@@ -27,7 +27,8 @@ fn set_up_finer_scan() -> TestClient {
   bo = set_up_scans(2000, 1600)
   _ = draw(bo, 2, (600, 400, 200, 240), "Rose")
   _ = draw(bo, 2, (1200, 440, 180, 220), "Walter")
-  expect post_merge([scaled(at(1, 0, 0), 2), at(2, 0, 0)]).int_at("photo_id") == 1
+  reply = post_merge([scaled(at(1, 0, 0), 2), at(2, 0, 0)])
+  expect reply.int_at("photo_id") == 1 and fits(reply) == [(1, 0, 0, 2, 2), (2, 0, 0, 2, 2)]
   bo
 }
 
@@ -67,7 +68,7 @@ test "a face that's carried to a coarser scan is rounded outward" {
 test "a scale that's left out is 1, even if the scan had another" {
   with_server(() => {
     _ = set_up_finer_scan()
-    expect post_merge([at(1, 0, 0), at(2, 0, 0)]).status() == 200
+    expect fits(post_merge([at(1, 0, 0), at(2, 0, 0)])) == [(1, 0, 0, 2, 0), (2, 0, 0, 2, 0)]
     expect photo(1).faces.size == 4 and photo(1).scans.map(scan => scan.scale) == [1, 1]
   })
 }

@@ -278,3 +278,20 @@ fn of_box(photo: Photo, box: FaceBox) -> BoxView {
   scan = photo.scans[box.mark.scan_id]
   BoxView { id: box.id, scan_id: scan.id, rect: scan.placement.to_scan(box.mark.rect) }
 }
+
+// Where a merge has put a scan, and how well it fits there. Of the `boxes` that were drawn on it,
+// `combined` share a face with another box.
+pub data Fit { id: Int, x: Int, y: Int, boxes: Int, combined: Int }
+pub Fit is Json
+
+pub fn fit_of(photo: Photo, scan: Scan) -> Fit {
+  // A face has at most one box on each scan.
+  drawn = photo.faces.filter(face => face.boxes.any(box => box.mark.scan_id == scan.id))
+  Fit {
+    id: scan.id,
+    x: scan.placement.x,
+    y: scan.placement.y,
+    boxes: drawn.size,
+    combined: drawn.count(face => face.boxes.size > 1),
+  }
+}
