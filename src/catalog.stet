@@ -35,6 +35,8 @@ pub fn tags_of(photo_id: Int) -> sql.Rows<Tags> {
 pub data BoxRow { id: Int, scan_id: Int, rect: Rect }
 BoxRow is Row
 
+pub fn box_row(edit tx: Tx, id: Int) -> BoxRow { error.found(tx.find<BoxRow>(access.boxes(), id)) }
+
 pub data TagRow { box_id: Int, tag: Tag }
 TagRow is Row
 
@@ -124,7 +126,7 @@ fn tags_by_box(rows: [TagRow]) -> Map<Int, List<Tag>> {
 
 // Returns the id of the box's photo, and the ids of all the boxes of its face.
 pub fn face_with_box(edit tx: Tx, box_id: Int) -> (Int, List<Int>) {
-  box = error.found(tx.find<BoxRow>(access.boxes(), box_id))
+  box = box_row(edit tx, box_id)
   whole = photo(edit tx, scan(edit tx, box.scan_id).photo_id)
   face = whole.faces.first_where(each => each.boxes.any(member => member.id == box_id))
     else panic("every box is in a face")

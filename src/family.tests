@@ -91,6 +91,12 @@ pub fn at(id: Int, x: Int, y: Int, turns: Int = 0) -> json.Writer {
   json.object().put("id", id).put("quarter_turns", turns).put("x", x).put("y", y)
 }
 
+// One scan of a merge, which has `line_up` in place of an offset.
+pub fn lined_up(id: Int, box: Int, with_box: Int, turns: Int = 0) -> json.Writer {
+  boxes = json.object().put("box_id", box).put("with_box_id", with_box)
+  json.object().put("id", id).put("quarter_turns", turns).object("line_up", boxes)
+}
+
 pub fn scaled(take scan: json.Writer, scale: Int) -> json.Writer { scan.put("scale", scale) }
 
 fn layout_body(scans: [json.Writer]) -> Text {

@@ -108,6 +108,32 @@ pub fn Placement.shows_part_of(self, rect: Rect) -> Bool {
   on_scan.shared_area(Rect { x: 0, y: 0, width: @scan.width, height: @scan.height }) > 0
 }
 
+// Whether `rect`'s center is on `target`'s, or else half a pixel to the left of it or above it.
+spec fn is_centered_on(rect: Rect, target: Rect) -> Bool {
+  0 <= (2 * target.x + target.width) - (2 * rect.x + rect.width) <= 1
+    and 0 <= (2 * target.y + target.height) - (2 * rect.y + rect.height) <= 1
+}
+
+// Moves the scan until `rect`, which is on it, is centered on `target`, which is in the frame.
+// Returns none if that takes too large an offset.
+pub fn Placement.lined_up(self, rect: Rect, target: Rect) -> Placement? {
+  claim if result is some(moved) {
+    moved == Placement { ..self, x: moved.x, y: moved.y }
+      and is_centered_on(moved.to_frame(rect), target)
+  }
+
+  claim if result is none {
+    every x: Offset, y: Offset {
+      not is_centered_on(Placement { ..self, x, y }.to_frame(rect), target)
+    }
+  }
+
+  now = @to_frame(rect)
+  x = try Offset.of(@x + target.x - now.x + (target.width - now.width).floor_div(2))
+  y = try Offset.of(@y + target.y - now.y + (target.height - now.height).floor_div(2))
+  Placement { ..self, x, y }
+}
+
 fn Placement.turned_dimensions(self) -> Dimensions {
   if @quarter_turns % 2 == 0 { return @scan }
   Dimensions { width: @scan.height, height: @scan.width }

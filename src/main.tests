@@ -184,12 +184,15 @@ test "the server agrees with a plain list of what was said" (actions: Actions) {
 fn set_up_family(name: Str) -> Customer {
   (first, second) = (enrolled(name), enrolled("{name} junior"))
   scans = [enter_scan(first), enter_scan(first)]
+  var roses = List<Int>()
   for scan in scans {
-    _ = draw(first, scan, spots[0], "Rose")
+    roses.push(draw(first, scan, spots[0], "Rose"))
     _ = draw(first, scan, spots[1], "{name} senior")
   }
 
   _ = family.stacked(scans)
+  layout = [family.at(scans[0], 0, 0), family.lined_up(scans[1], roses[1], roses[0])]
+  expect family.post_merge(layout.map(scan => family.scaled(scan, 2))).status() == 200
   _ = first.delete("/scans/{enter_scan(first)}")
   _ = enter_scan(first)
   _ = first.get("/together?first=Rose&second={name}%20senior")

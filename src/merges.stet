@@ -18,7 +18,20 @@ pub fn add_routes(edit router: http.Router<Text>) {
   router.change("POST /scans/:id/detach", detach)
 }
 
-data Placed { id: Int, quarter_turns: QuarterTurns, scale: Scale = 1, x: Offset, y: Offset }
+// The first box is on the scan to be placed. The second is around the same face, on an earlier one.
+data LineUp { box_id: Int, with_box_id: Int }
+
+data Placed {
+  id: Int,
+  quarter_turns: QuarterTurns,
+  scale: Scale = 1,
+  x: Offset?,
+  y: Offset?,
+  line_up: LineUp?,
+}
+
+Placed is Json { null_is_none = false }
+
 type Layout = List<Placed> where 1 <= it.size <= 50, "must list 1 to 50 scans"
 
 data NewMerge is Json { scans: Layout }
@@ -30,6 +43,7 @@ data InPhoto is Json { photo_id: Int }
 fn merge(organizer: Organizer, edit tx: Tx, new: NewMerge) -> Merged {
   claim never uses Db.write except [place]
 
+  positions = List.filled_by(new.scans.size, at => position_of(new.scans[at], "scans[{at}]"))
   ids = new.scans.map(scan => scan.id)
   if Set.of(ids).size < ids.size {
     fail error.bad_request("a scan is listed twice", code: "scan_repeated")
@@ -47,22 +61,62 @@ fn merge(organizer: Organizer, edit tx: Tx, new: NewMerge) -> Merged {
   }
 
   photo_id = photo_ids.min() else panic("a layout has a scan")
+  var placements = Map<Int, Placement>()
   for at, scan in new.scans {
-    place(organizer, edit tx, scan.id, placement_of(scan, saved[at].placement.scan), photo_id)
+    at_origin = turned_and_scaled(scan, saved[at].placement.scan)
+    placements[scan.id] = match positions[at] {
+      :typed(x, y) => Placement { ..at_origin, x, y }
+      :lined_up(boxes) => line_up(edit tx, scan.id, at_origin, boxes, placements)
+    }
   }
 
+  for id, placement in placements { place(organizer, edit tx, id, placement, photo_id) }
   quotas.check_photo(edit tx, photo_id)
   photo = catalog.photo(edit tx, photo_id)
   Merged { photo_id, scans: ids.map(id => views.fit_of(photo, photo.scans[id])) }
 }
 
-fn placement_of(scan: Placed, size: Dimensions) -> Placement {
-  Placed { quarter_turns, scale, x, y, .. } = scan
+type Position = typed(Offset, Offset) | lined_up(LineUp)
+
+// `path` is where the scan is in the request.
+fn position_of(scan: Placed, path: Str) -> Position {
+  if scan.line_up is some(boxes) {
+    alone = if scan.x is none and scan.y is none { some(boxes) } else { none }
+    return :lined_up(error.check_field("{path}.line_up", alone, "can't go with x or y"))
+  }
+
+  x = error.check_field("{path}.x", scan.x, "is needed")
+  :typed(x, error.check_field("{path}.y", scan.y, "is needed"))
+}
+
+fn turned_and_scaled(scan: Placed, size: Dimensions) -> Placement {
+  Placed { quarter_turns, scale, .. } = scan
   if not size.fits_at(scale) {
     fail error.bad_request("a side may be at most 1,000,000 once it's scaled", code: "too_large")
   }
 
-  Placement { scan: size, quarter_turns, scale, x, y }
+  Placement { scan: size, quarter_turns, scale, x: 0, y: 0 }
+}
+
+// `earlier` says where this merge puts each scan that's listed before this one, by its id.
+fn line_up(
+  edit tx: Tx,
+  id: Int,
+  placement: Placement,
+  boxes: LineUp,
+  earlier: Map<Int, Placement>,
+) -> Placement {
+  own = catalog.box_row(edit tx, boxes.box_id)
+  other = catalog.box_row(edit tx, boxes.with_box_id)
+  if own.scan_id != id or not earlier.has(other.scan_id) {
+    fail error.bad_request(
+      "line up a box of the scan with a box of a scan that's listed earlier",
+      code: "bad_line_up",
+    )
+  }
+
+  placement.lined_up(own.rect, earlier[other.scan_id].to_frame(other.rect))
+    else fail error.bad_request("an offset may be at most 1,000,000 either way", code: "too_large")
 }
 
 fn place(organizer: Organizer, edit tx: Tx, id: Int, placement: Placement, photo_id: Int) {
