@@ -2,7 +2,7 @@
 // regrouping.tests runs it beside the server.
 import ./geometry { Rect }
 import ./plain { Area, Layout, Patch, Pixels }
-import ./views { BoxView, FaceOnScan, FaceView, NameView, PhotoView, PlacedScan, ScanView }
+import ./views { BoxView, FaceOnScan, FaceView, Fit, NameView, PhotoView, PlacedScan, ScanView }
 
 pub type Relative = ann | bo
 pub type Person = lily | rose | walter
@@ -22,7 +22,7 @@ pub fn Model.photos(self) -> List<Int> { Set.of(@scans.map(scan => scan.photo)).
 
 pub fn Model.scans_in(self, photo: Int) -> List<Scan> { @scans.filter(scan => scan.photo == photo) }
 
-fn Model.pixels(self, box: Drawn) -> Pixels { @scan(box.scan).layout.in_frame(box.area) }
+pub fn Model.pixels(self, box: Drawn) -> Pixels { @scan(box.scan).layout.in_frame(box.area) }
 
 // The boxes of each face.
 fn Model.faces(self, photo: Int) -> List<List<Drawn>> {
@@ -118,6 +118,12 @@ pub fn Model.scan_view(self, scan: Scan) -> ScanView {
   })
 
   ScanView { id, photo_id: photo, title: "", width: layout.width, height: layout.height, faces }
+}
+
+pub fn Model.fit(self, scan: Scan) -> Fit {
+  drawn = @boxes.filter(box => box.scan == scan.id)
+  combined = drawn.count(box => @face_with(box) != [box.id])
+  Fit { id: scan.id, x: scan.layout.x, y: scan.layout.y, boxes: drawn.size, combined }
 }
 
 pub data Sighting { photo_id: Int, disputed: Bool, faces: List<FaceView> }

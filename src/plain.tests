@@ -51,6 +51,15 @@ pub fn Layout.on_scan(self, in_frame: Pixels) -> Area {
 // The pixels of the shared frame that the scan has.
 pub fn Layout.covered(self) -> Pixels { @in_frame((0, 0, @width, @height)) }
 
+// Moves the scan until the average of a box's pixels is on that of `target`'s, rounding down.
+pub fn Layout.lined_up(self, on_scan: Area, target: Pixels) -> Layout {
+  (from, to) = (@in_frame(on_scan).keys(), target.keys())
+  across = to.sum(pixel => pixel.0) * from.size - from.sum(pixel => pixel.0) * to.size
+  down = to.sum(pixel => pixel.1) * from.size - from.sum(pixel => pixel.1) * to.size
+  pairs = from.size * to.size
+  Layout { ..self, x: @x + across.floor_div(pairs), y: @y + down.floor_div(pairs) }
+}
+
 // `pixels` are in the shared frame.
 pub data Patch { scan: Int, pixels: Pixels }
 

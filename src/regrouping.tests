@@ -5,12 +5,12 @@ import keys
 import server/scenarios { TestClient, kill, start }
 import server/test_db
 import ./family {
-  area_json, draw, enrolled, enter_scan, faces_in, merged, organizer, server_keys, vote_for,
-  with_server,
+  area_json, draw, enrolled, enter_scan, faces_in, organizer, post_merge, scaled, server_keys,
+  vote_for, with_server,
 }
 import ./model { Drawn, Model, Person, Relative, Said, Scan, Sighting }
 import ./plain { Layout }
-import ./views { PhotoView, ScanView }
+import ./views { Fit, PhotoView, ScanView }
 
 with scenarios
 with keys.Keys, keys.KeyChecks = server_keys()
@@ -36,6 +36,8 @@ type Nth = Int where 0 <= it <= 11
 // How many columns the organizer is out by.
 type Slip = Int where -3 <= it <= 3
 
+type Factor = Int where 1 <= it <= 3
+
 type Action =
   | draw(Relative, ScanId, Column, Person?)
   | delete(Relative, Nth)
@@ -44,6 +46,9 @@ type Action =
   | merge(ScanId, ScanId)
   | shift(ScanId, Slip)
   | turn(ScanId)
+  | magnify(ScanId, Factor)
+  | scale(ScanId, Factor)
+  | line_up(Nth, Nth)
   | detach(ScanId)
   | crash
 
@@ -102,13 +107,42 @@ fn Both.withdraw(edit self, by: Relative, box: Drawn) {
   @model.said.retain(each => each.by != by or not face.has(each.box))
 }
 
+// The scans of these two scans' photos.
+fn Both.scans_with(self, a: Int, b: Int) -> List<Scan> {
+  @model.scans.filter(scan => [@model.scan(a).photo, @model.scan(b).photo].has(scan.photo))
+}
+
+fn typed(scan: Scan) -> json.Writer {
+  scaled(family.at(scan.id, scan.layout.x, scan.layout.y, scan.layout.turns), scan.layout.scale)
+}
+
+// Makes the scans one photo in the model, as the server should just have done.
+fn Both.expect_merged(edit self, scans: [Scan], reply: scenarios.Reply) {
+  photo = reply.int_at("photo_id")
+  expect photo == scans.map(scan => scan.photo).min()
+  for scan in scans { @model.scans[scan.id - 1] = Scan { ..scan, photo } }
+  expect json.decode<List<Fit>>(reply.json_at("scans")) == scans.map(scan => @model.fit(scan))
+}
+
 // Merges the two scans' photos, with each scan where the model has it.
 fn Both.send_merge(edit self, a: ScanId, b: ScanId) {
-  photos = [@model.scan(a).photo, @model.scan(b).photo]
-  scans = @model.scans.filter(scan => photos.has(scan.photo))
-  photo = merged(scans.map(scan => (scan.id, scan.layout.turns, scan.layout.x, scan.layout.y)))
-  expect photo == min(photos[0], photos[1])
-  for scan in scans { @model.scans[scan.id - 1].photo = photo }
+  scans = @scans_with(a, b)
+  @expect_merged(scans, post_merge(scans.map(scan => typed(scan))))
+}
+
+// Merges the two boxes' photos, and moves only the first box's scan, which is listed last.
+fn Both.line_up(edit self, box: Drawn, with_box: Drawn) {
+  Scan { id, photo, layout } = @model.scan(box.scan)
+  earlier = @scans_with(id, with_box.scan).filter(scan => scan.id != id)
+  last = scaled(family.lined_up(id, box.id, with_box.id, layout.turns), layout.scale)
+  reply = post_merge(earlier.map(scan => typed(scan)) + [last])
+  if with_box.scan == id {
+    expect reply.text_at("code") == "bad_line_up"
+    return
+  }
+
+  moved = Scan { id, photo, layout: layout.lined_up(box.area, @model.pixels(with_box)) }
+  @expect_merged(earlier + [moved], reply)
 }
 
 fn Both.detach(edit self, id: ScanId) {
@@ -151,6 +185,24 @@ fn Both.apply(edit self, action: Action) {
       layout.turns = (layout.turns + 1) % 4
       @send_merge(id, id)
     }
+    :magnify(id, scale) => {
+      for scan in @model.scans_in(@model.scan(id).photo) {
+        right = true_layouts[scan.id - 1]
+        @model.scans[scan.id - 1].layout = Layout {
+          ..right,
+          scale,
+          x: right.x * scale,
+          y: right.y * scale,
+        }
+      }
+
+      @send_merge(id, id)
+    }
+    :scale(id, scale) => {
+      @model.scans[id - 1].layout.scale = scale
+      @send_merge(id, id)
+    }
+    :line_up(nth, other) => @line_up(@nth_box(nth) else return, @nth_box(other) else return)
     :detach(id) => @detach(id)
     :crash => {
       kill()
@@ -265,5 +317,16 @@ test "a vote on one box of a face counts for them all, and stays with that box w
     both.play([:vote(:ann, 0, :walter), :detach(1), :draw(:ann, 3, 4, :rose), :detach(1)])
     expect faces_in(1) == ["3+4: lily(bo) walter(ann) disputed", "5:"]
     expect faces_in(both.model.scan(1).photo) == ["1: walter(ann)", "2: walter(bo)"]
+  })
+}
+
+test "a wrong scale parts a face, and the right one joins it again once it's lined up" {
+  with_server(() => {
+    var both = crowded_print()
+    both.play([:magnify(1, 3), :scale(2, 1), :line_up(2, 0)])
+    expect faces_in(1) == ["1: rose(ann) disputed", "2: walter(bo)", "3: lily(bo) disputed", "5:"]
+
+    both.play([:scale(2, 3), :line_up(2, 1), :line_up(0, 1)])
+    expect faces_in(1) == ["1: rose(ann)", "2+3: lily(bo) walter(~bo) disputed", "5:"]
   })
 }
