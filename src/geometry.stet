@@ -52,16 +52,33 @@ spec fn Placement.lands_on(self, x: Int, y: Int, rect: Rect) -> Bool {
   rect.x - @scale < left < rect.x + rect.width and rect.y - @scale < top < rect.y + rect.height
 }
 
-// Whether `on_scan` has every pixel that lands on `in_frame`, and no other.
-pub spec fn Placement.just_covers(self, on_scan: Rect, in_frame: Rect) -> Bool {
-  every x: Int, y: Int { on_scan.has_pixel(x, y) == @lands_on(x, y, in_frame) }
+// The left, top, right and bottom edges in the frame of a rectangle of the scan's pixels.
+spec fn Placement.edges_of(self, rect: Rect) -> (Int, Int, Int, Int) {
+  (right, bottom) = (rect.x + rect.width - 1, rect.y + rect.height - 1)
+  first = turn_pixel(rect.x, rect.y, @scan.width, @scan.height, @quarter_turns)
+  last = turn_pixel(right, bottom, @scan.width, @scan.height, @quarter_turns)
+  (
+    min(first.0, last.0) * @scale + @x,
+    min(first.1, last.1) * @scale + @y,
+    (max(first.0, last.0) + 1) * @scale + @x,
+    (max(first.1, last.1) + 1) * @scale + @y,
+  )
 }
 
 // Whether the two rectangles are exactly the same part of the print.
 pub spec fn Placement.puts_at(self, on_scan: Rect, in_frame: Rect) -> Bool {
-  (width, height) = (on_scan.width * @scale, on_scan.height * @scale)
-  sides = if @quarter_turns % 2 == 0 { (width, height) } else { (height, width) }
-  (in_frame.width, in_frame.height) == sides and @just_covers(on_scan, in_frame)
+  Rect { x, y, width, height } = in_frame
+  @edges_of(on_scan) == (x, y, x + width, y + height)
+}
+
+// Whether `on_scan` covers all of `in_frame`, with no row or column to spare.
+pub spec fn Placement.just_covers(self, on_scan: Rect, in_frame: Rect) -> Bool {
+  Rect { x, y, width, height } = in_frame
+  (left, top, right, bottom) = @edges_of(on_scan)
+  0 <= x - left < @scale
+    and 0 <= y - top < @scale
+    and 0 <= right - (x + width) < @scale
+    and 0 <= bottom - (y + height) < @scale
 }
 
 // `rect` can't be larger than the scan.
@@ -84,6 +101,9 @@ pub fn Placement.to_scan(self, rect: Rect) -> Rect {
 
 // The first of a scan's columns or rows that a run of the frame's touches, and how many it touches.
 fn whole_pixels(start: Int, length: Length, scale: Scale) -> (Int, Length) {
+  claim 0 <= start - result.0 * scale < scale
+  claim 0 <= (result.0 + result.1) * scale - (start + length) < scale
+
   first = start.floor_div(scale)
   (first, (start + length).ceil_div(scale) - first)
 }
@@ -108,24 +128,22 @@ pub fn Placement.shows_part_of(self, rect: Rect) -> Bool {
   on_scan.shared_area(Rect { x: 0, y: 0, width: @scan.width, height: @scan.height }) > 0
 }
 
-// Whether `rect`'s center is on `target`'s, or else half a pixel to the left of it or above it.
-spec fn is_centered_on(rect: Rect, target: Rect) -> Bool {
-  0 <= (2 * target.x + target.width) - (2 * rect.x + rect.width) <= 1
-    and 0 <= (2 * target.y + target.height) - (2 * rect.y + rect.height) <= 1
+// Whether `rect`'s center lands on `target`'s, or else half a pixel to the left of it or above it.
+spec fn Placement.centers(self, rect: Rect, target: Rect) -> Bool {
+  (left, top, right, bottom) = @edges_of(rect)
+  0 <= (2 * target.x + target.width) - (left + right) <= 1
+    and 0 <= (2 * target.y + target.height) - (top + bottom) <= 1
 }
 
 // Moves the scan until `rect`, which is on it, is centered on `target`, which is in the frame.
 // Returns none if that takes too large an offset.
 pub fn Placement.lined_up(self, rect: Rect, target: Rect) -> Placement? {
   claim if result is some(moved) {
-    moved == Placement { ..self, x: moved.x, y: moved.y }
-      and is_centered_on(moved.to_frame(rect), target)
+    moved == Placement { ..self, x: moved.x, y: moved.y } and moved.centers(rect, target)
   }
 
   claim if result is none {
-    every x: Offset, y: Offset {
-      not is_centered_on(Placement { ..self, x, y }.to_frame(rect), target)
-    }
+    every x: Offset, y: Offset { not Placement { ..self, x, y }.centers(rect, target) }
   }
 
   now = @to_frame(rect)
@@ -153,30 +171,112 @@ fn turn(rect: Rect, picture: Dimensions, quarter_turns: QuarterTurns) -> Rect {
 }
 
 pub proof fn round_trip_is_exact(placement: Placement, rect: Rect) {
-  claim placement.to_scan(placement.to_frame(rect)) == rect
+  claim if placement.to_frame(rect) returns in_frame {
+    if placement.to_scan(in_frame) returns back { back == rect }
+  } by {
+    if placement.to_frame(rect) returns in_frame {
+      if placement.to_scan(in_frame) returns back {
+        same_pixels_same_rect(placement, back, rect, in_frame)
+      }
+    }
+  }
 
-  // A coarser scan can't show all that the frame can.
-  claim if placement.scale == 1 { placement.to_frame(placement.to_scan(rect)) == rect }
+  // A scaled scan can't show all that the frame can.
+  claim if placement.scale == 1 {
+    if placement.to_scan(rect) returns on_scan {
+      if placement.to_frame(on_scan) returns back { back == rect }
+    }
+  }
+}
+
+// The harm that rounding has to avoid: a carried face loses a pixel, or gains one that isn't its
+// own.
+pub proof fn covers_just_its_pixels(
+  placement: Placement,
+  on_scan: Rect,
+  in_frame: Rect,
+  x: Int,
+  y: Int,
+) {
+  require placement.just_covers(on_scan, in_frame)
+  claim on_scan.has_pixel(x, y) == placement.lands_on(x, y, in_frame)
+}
+
+// A box that's moved to the frame has the same pixels, and is only turned and scaled.
+pub proof fn moved_box_is_the_same(placement: Placement, on_scan: Rect, in_frame: Rect) {
+  require placement.puts_at(on_scan, in_frame)
+  claim placement.just_covers(on_scan, in_frame)
+
+  spec sides = (on_scan.width * placement.scale, on_scan.height * placement.scale)
+  claim (in_frame.width, in_frame.height)
+    == if placement.quarter_turns % 2 == 0 { sides } else { (sides.1, sides.0) }
 }
 
 // So `just_covers` leaves no room for a box to be a pixel off.
 pub proof fn same_pixels_same_rect(placement: Placement, a: Rect, b: Rect, in_frame: Rect) {
   require placement.just_covers(a, in_frame) and placement.just_covers(b, in_frame)
   claim a == b
-
-  prove b.has_pixel(a.x, a.y) and a.has_pixel(b.x, b.y)
 }
 
-// Nor for a box on its scan to be in two places in the frame.
+// Nor does `puts_at` for a box on its scan to be in two places in the frame.
 pub proof fn one_place_in_frame(placement: Placement, on_scan: Rect, a: Rect, b: Rect) {
   require placement.scan.holds(on_scan)
   require placement.puts_at(on_scan, a) and placement.puts_at(on_scan, b)
   claim a == b
+}
 
-  // Both have the same sides, and reach two opposite corners of the box.
-  (right, bottom) = (on_scan.x + on_scan.width - 1, on_scan.y + on_scan.height - 1)
-  prove placement.lands_on(on_scan.x, on_scan.y, a) and placement.lands_on(on_scan.x, on_scan.y, b)
-  prove placement.lands_on(right, bottom, a) and placement.lands_on(right, bottom, b)
+// Whether `large` is `small` in a frame whose pixels are `factor` times as fine.
+pub spec fn is_magnified(small: Rect, large: Rect, factor: Int) -> Bool {
+  factor >= 1
+    and (large.x, large.y) == (small.x * factor, small.y * factor)
+    and (large.width, large.height) == (small.width * factor, small.height * factor)
+}
+
+// If a scan's scale and offset are multiplied, so are its boxes in the frame. Given a box that's
+// multiplied too, the scan shows it just as before.
+pub proof fn magnifying_changes_no_scan(
+  before: Placement,
+  after: Placement,
+  factor: Scale,
+  on_scan: Rect,
+  small: Rect,
+  large: Rect,
+) {
+  require after.scan == before.scan and after.quarter_turns == before.quarter_turns
+  require after.scale == before.scale * factor
+  require after.x == before.x * factor and after.y == before.y * factor
+  claim if before.puts_at(on_scan, small) and after.puts_at(on_scan, large) {
+    is_magnified(small, large, factor)
+  }
+
+  claim if is_magnified(small, large, factor) {
+    after.just_covers(on_scan, large) == before.just_covers(on_scan, small)
+  }
+
+  claim if is_magnified(small, large, factor) { after.reaches(large) == before.reaches(small) }
+
+  if is_magnified(small, large, factor) {
+    (left, top, right, bottom) = before.edges_of(on_scan)
+    prove after.edges_of(on_scan) == (left * factor, top * factor, right * factor, bottom * factor)
+    keeps_order(small.x - left, before.scale, factor)
+    keeps_order(small.y - top, before.scale, factor)
+    keeps_order(right - (small.x + small.width), before.scale, factor)
+    keeps_order(bottom - (small.y + small.height), before.scale, factor)
+
+    prove every x: Int, y: Int { after.lands_on(x, y, large) == before.lands_on(x, y, small) } by {
+      turned = turn_pixel(x, y, before.scan.width, before.scan.height, before.quarter_turns)
+      corner = (turned.0 * before.scale + before.x, turned.1 * before.scale + before.y)
+      keeps_order(small.x - before.scale, corner.0, factor)
+      keeps_order(small.y - before.scale, corner.1, factor)
+      keeps_order(corner.0, small.x + small.width, factor)
+      keeps_order(corner.1, small.y + small.height, factor)
+    }
+  }
+}
+
+pub proof fn keeps_order(a: Int, b: Int, factor: Int) {
+  require factor >= 1
+  claim (a * factor < b * factor) == (a < b) and (a * factor < 0) == (a < 0)
 }
 
 // Whether all of `rect` is on a scan of this size.
@@ -202,6 +302,20 @@ pub spec fn exact_shared_area(a: Rect, b: Rect) -> Int {
   columns = max(0, min(a.x + a.width, b.x + b.width) - max(a.x, b.x))
   rows = max(0, min(a.y + a.height, b.y + b.height) - max(a.y, b.y))
   columns * rows
+}
+
+pub proof fn magnifying_shared_area(a: Rect, b: Rect, large_a: Rect, large_b: Rect, factor: Int) {
+  require is_magnified(a, large_a, factor) and is_magnified(b, large_b, factor)
+  claim exact_shared_area(large_a, large_b) == exact_shared_area(a, b) * (factor * factor)
+
+  magnifying_overlap(a.x, a.x + a.width, b.x, b.x + b.width, factor)
+  magnifying_overlap(a.y, a.y + a.height, b.y, b.y + b.height, factor)
+}
+
+proof fn magnifying_overlap(start_a: Int, end_a: Int, start_b: Int, end_b: Int, factor: Int) {
+  require factor >= 1
+  claim max(0, min(end_a * factor, end_b * factor) - max(start_a * factor, start_b * factor))
+    == max(0, min(end_a, end_b) - max(start_a, start_b)) * factor
 }
 
 pub fn Rect.shared_area(self, other: Rect) -> Int {

@@ -60,6 +60,38 @@ fn closeness(a: Rect, b: Rect) -> Int {
   shared * 1_000_000 / (a.area() + b.area() - shared)
 }
 
+// These are all that matching and rivals ask of where two boxes are, so the frame's resolution
+// doesn't matter to them.
+pub proof fn magnifying_changes_no_pair(
+  a: Mark,
+  b: Mark,
+  large_a: Rect,
+  large_b: Rect,
+  factor: Int,
+) {
+  require geometry.is_magnified(a.rect, large_a, factor)
+  require geometry.is_magnified(b.rect, large_b, factor)
+  claim may_combine(Mark { ..a, rect: large_a }, Mark { ..b, rect: large_b }) == may_combine(a, b)
+  claim are_on_same_spot(large_a, large_b) == are_on_same_spot(a.rect, b.rect)
+  claim closeness(large_a, large_b) == closeness(a.rect, b.rect)
+
+  geometry.magnifying_shared_area(a.rect, b.rect, large_a, large_b, factor)
+  (shared, square) = (geometry.exact_shared_area(a.rect, b.rect), factor * factor)
+  (area_a, area_b) = (a.rect.width * a.rect.height, b.rect.width * b.rect.height)
+  prove large_a.width * large_a.height == area_a * square
+  prove large_b.width * large_b.height == area_b * square
+  geometry.keeps_order(3 * shared, area_a + area_b, square)
+  geometry.keeps_order(3 * shared, 2 * area_a, square)
+  geometry.keeps_order(3 * shared, 2 * area_b, square)
+  prove shared <= area_a
+  factor_cancels(shared * 1_000_000, area_a + area_b - shared, square)
+}
+
+proof fn factor_cancels(a: Int, b: Int, factor: Int) {
+  require a >= 0 and b >= 1 and factor >= 1
+  claim (a * factor) / (b * factor) == a / b
+}
+
 // Two positions in a list of marks.
 data Pair { first: Size, second: Size, closeness: Int }
 
