@@ -45,7 +45,9 @@ def largest_photo():
         where scan_id >= {scans[0]}
         """)
 
-    photo = timed(ORGANIZER, "POST", "/merges", layout(scans))["photo_id"]
+    merged = timed(ORGANIZER, "POST", "/merges", layout(scans))
+    photo = merged["photo_id"]
+    assert sum(scan["boxes"] for scan in merged["scans"]) == 1999
     last = {"x": 0, "y": 0, "width": most, "height": most, "name": "Rose"}
     box = timed(ORGANIZER, "POST", f"/scans/{scans[0]}/boxes", last)["id"]
     timed(ORGANIZER, "POST", f"/scans/{scans[0]}/boxes", last, status=409)
@@ -61,6 +63,38 @@ def largest_photo():
     timed(ORGANIZER, "GET", "/people")
     timed(ORGANIZER, "DELETE", f"/boxes/{box}/vote")
     timed(ORGANIZER, "POST", f"/scans/{scans[1]}/detach")
+
+
+def largest_photo_lined_up():
+    """As large a photo, whose scans have scales from 1 to 1,000. Each is lined up with the one before."""
+    scales = [1, 8, 125, 500, 1000] * 10
+    sides = [1_000_000 // scale for scale in scales]
+    scans = [call(ORGANIZER, "POST", "/scans", {"width": side, "height": side})["id"] for side in sides]
+
+    # Every box is in the middle of its scan, so that it's in the same place however that's turned.
+    run_sql(f"""
+        with boxes as (
+          insert into box (scan_id, cousin_id, x, y, width, height)
+          select id, 1, inset, inset, width - 2 * inset, width - 2 * inset
+          from scan, generate_series(1, 40) n, lateral (select n * width / 1000 as inset) drawn
+          where id >= {scans[0]} returning id
+        )
+        insert into tag (box_id, cousin_id, name, name_key)
+        select id, cousin, name, name from boxes, generate_series(2, 11) cousin,
+          lateral (select rpad(id || '.' || cousin, 100, '𝄞') as name) named
+        """)
+
+    boxes = [call(ORGANIZER, "GET", f"/scans/{scan}")["faces"][0]["box_id"] for scan in scans]
+    corner = {"x": -1_000_000, "y": 1_000_000}
+    places = [corner] + [{"line_up": {"box_id": box, "with_box_id": last}} for last, box in zip(boxes, boxes[1:])]
+    laid = [{"id": scans[n], "quarter_turns": n % 4, "scale": scales[n], **places[n]} for n in range(50)]
+    merged = timed(ORGANIZER, "POST", "/merges", {"scans": laid})
+    assert merged["scans"] == [{"id": scan, **corner, "boxes": 40, "combined": 40} for scan in scans]
+
+    faces = timed(ORGANIZER, "GET", f"/photos/{merged['photo_id']}")["faces"]
+    assert [(len(face["boxes"]), len(face["names"])) for face in faces] == [(50, 500)] * 40
+    assert len(timed(ORGANIZER, "GET", f"/scans/{scans[-1]}")["faces"]) == 40
+    timed(ORGANIZER, "POST", f"/scans/{scans[-1]}/detach")
 
 
 def faces_on_one_spot():
@@ -120,6 +154,7 @@ def crowded_faces():
 with running_server():
     cousins_at_once()
     largest_photo()
+    largest_photo_lined_up()
     faces_on_one_spot()
     faces_that_nearly_join()
     crowded_faces()
