@@ -263,14 +263,7 @@ pub proof fn magnifying_changes_no_scan(
     keeps_order(right - (small.x + small.width), before.scale, factor)
     keeps_order(bottom - (small.y + small.height), before.scale, factor)
 
-    prove every x: Int, y: Int { after.lands_on(x, y, large) == before.lands_on(x, y, small) } by {
-      turned = turn_pixel(x, y, before.scan.width, before.scan.height, before.quarter_turns)
-      corner = (turned.0 * before.scale + before.x, turned.1 * before.scale + before.y)
-      keeps_order(small.x - before.scale, corner.0, factor)
-      keeps_order(small.y - before.scale, corner.1, factor)
-      keeps_order(corner.0, small.x + small.width, factor)
-      keeps_order(corner.1, small.y + small.height, factor)
-    }
+    prove every x: Int, y: Int { after.lands_on(x, y, large) == before.lands_on(x, y, small) }
   }
 }
 

@@ -80,10 +80,11 @@ pub proof fn magnifying_changes_no_pair(
   (area_a, area_b) = (a.rect.width * a.rect.height, b.rect.width * b.rect.height)
   prove large_a.width * large_a.height == area_a * square
   prove large_b.width * large_b.height == area_b * square
+
+  // Every area grows by the same square, and either box may be the smaller.
   geometry.keeps_order(3 * shared, area_a + area_b, square)
   geometry.keeps_order(3 * shared, 2 * area_a, square)
   geometry.keeps_order(3 * shared, 2 * area_b, square)
-  prove shared <= area_a
   factor_cancels(shared * 1_000_000, area_a + area_b - shared, square)
 }
 

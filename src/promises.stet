@@ -167,16 +167,6 @@ pub proof fn one_spot_never_passes_for_two_people(
 proof fn some_face_has_name(saved: Saved, photo: Photo, key: Text, rect: Rect) {
   require photo.is_made_of(saved) and is_named_at(saved, photo, key, rect)
   claim any face in photo.faces { face.is_called_at(key, rect) }
-
-  prove every placement: Placement, on_scan: Rect, other: Rect {
-    if placement.scan.holds(on_scan)
-        and placement.puts_at(on_scan, rect)
-        and placement.puts_at(on_scan, other) {
-      rect == other
-    }
-  } by {
-    geometry.one_place_in_frame(placement, on_scan, rect, other)
-  }
 }
 
 pub proof fn json_leaves_nothing_out(photo: PhotoView, scan: ScanView) {
