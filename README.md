@@ -15,7 +15,8 @@ database:
 
 `stet release` builds a program that uses the database in DATABASE_URL, and listens on HOST and PORT.
 Stop the old build before you start a new one. The new one updates how saved names are compared just
-once, as it starts, so it may not find a name that the old one saves after that.
+once, as it starts, so it may not find a name that the old one saves after that. A build from before
+there were scales won't start on a database that has them.
 
 ## Try it
 
@@ -39,6 +40,36 @@ In another shell with the same ORGANIZER_TOKEN, on an empty database:
     api $BO /scans/2                                # Walter is carried over to Bo's scan.
     api $BO '/together?first=Lily&second=Walter'    # Photo 1, marked as disputed.
 
+## Scans at different resolutions
+
+A merge can give each scan a `scale`, from 1 to 1,000, so that each of its pixels becomes that many
+across and down in the shared frame. **Choose scales so that dpi times scale is the same for every
+scan.** So 300 and 600 dpi take 2 and 1, 300 and 400 take 4 and 3, and 300, 400 and 600 take 4, 3 and 2.
+If nobody knows the dpi, use the distance in each scan's pixels between the same two points of the print.
+
+You needn't work out the offsets. In place of `x` and `y`, give a scan `line_up`, with one of its boxes
+and a box around the same face on a scan that's listed earlier. Going on from above:
+
+    # Ann's scan was at 300 dpi. Bo makes another sideways crop at 400, and boxes the same face.
+    api $BO /scans '{"width":600,"height":900}'
+    api $BO /scans/3/boxes '{"x":167,"y":600,"width":160,"height":133,"name":"Lily"}'
+
+    api $ORGANIZER_TOKEN /merges '{"scans":[
+      {"id":1,"quarter_turns":0,"scale":4,"x":0,"y":0},
+      {"id":2,"quarter_turns":1,"scale":4,"x":800,"y":400},
+      {"id":3,"quarter_turns":1,"scale":3,"line_up":{"box_id":4,"with_box_id":1}}]}'
+
+Offsets are in the frame's pixels, so scan 2's are four times what they were. The reply says where each
+scan went, how many `boxes` were drawn on it, and how many of those are `combined` with another:
+
+    {"photo_id":1,"scans":[{"id":1,"x":0,"y":0,"boxes":2,"combined":1},
+                           {"id":2,"x":800,"y":400,"boxes":1,"combined":1},
+                           {"id":3,"x":699,"y":299,"boxes":1,"combined":1}]}
+
+A poor fit isn't refused. If fewer are combined than you expect, check the turns, scales and boxes, and
+send the merge again. Lining up only puts the two boxes' centers together, so they still have to overlap
+enough. One pair can be combined even at a wrong turn, so a second face is the better check.
+
 ## Routes
 
 Each takes a bearer token, and any body is JSON. The organizer can also do all that a cousin can.
@@ -47,7 +78,7 @@ Each takes a bearer token, and any body is JSON. The organizer can also do all t
 |-|-|-|
 | Organizer | `POST /cousins` `{name}` | Adds a cousin, and shows their token once |
 | Organizer | `POST /cousins/:id/token` | Replaces a cousin's token |
-| Organizer | `POST /merges` `{scans: [{id, quarter_turns, x, y}]}` | Makes these scans one photo, and returns its `photo_id` |
+| Organizer | `POST /merges` `{scans: [{id, quarter_turns, scale?, x, y}]}` | Makes these scans one photo, and returns its `photo_id` and how its `scans` fit. A scan may have `line_up: {box_id, with_box_id}` in place of `x` and `y` |
 | Organizer | `POST /scans/:id/detach` | Makes a merged scan a photo of its own again |
 | Cousin | `POST /scans` `{width, height, title?}` | Enters a scan, which starts as a photo of its own |
 | Cousin | `POST /scans/:id/boxes` `{x, y, width, height, name?}` | Draws a box inside anyone's scan |
@@ -67,11 +98,18 @@ A scan or a box that's sent again within a day with the same `Idempotency-Key` h
 `GET /healthz` needs no token. It says that the server is up, and doesn't ask the database.
 
 **Coordinates** are whole pixels from the top left corner. A merge turns each scan clockwise by
-`quarter_turns` (0 to 3), and then puts the turned scan's top left corner at `x`, `y` in the shared
+`quarter_turns` (0 to 3), scales it, and then puts its top left corner at `x`, `y` in the shared
 frame. It has to list every scan that its scans are merged with already. Send it again to correct it.
+Boxes are drawn and shown in their own scan's pixels. A face that's carried to another scan gets the
+smallest rectangle of that scan's whole pixels that covers its box.
+
+**A merge gets 400** unless each scan has either both `x` and `y`, or `line_up`. Its `code` is
+`bad_line_up` for a box on the wrong scan, and `too_large` if a scaled side or a worked-out offset passes
+the limit. A box that doesn't exist gets 404.
 
 **Boxes are combined** if they're on different scans and share at least half of the pixels that they
-cover together. The closest are combined first, and every two boxes of a face have to pass that test.
+cover together in the shared frame. The closest are combined first, and every two boxes of a face have
+to pass that test.
 
 **A face is disputed** if it has more than one name, or has a rival. Each name lists its `voters`. If a
 merge joins boxes that one cousin named differently, their latest name has their vote, and the others
@@ -87,16 +125,19 @@ rival is off that scan. Other faces leave that field out. The mark follows the p
 Boxes can't tell for certain whether they're around one face. So a baby boxed inside her mother's box
 is marked too, until the boxes are drawn tighter.
 
-**Limits:** sides and offsets of up to 1,000,000 pixels, names of 100 characters, titles of 200 with no
-NUL, and 20,000 scans for each cousin. A photo may have 50 scans, 2,000 boxes and 20,000 name tags.
+**Limits:** sides, even once they're scaled, and offsets of up to 1,000,000 pixels, names of 100
+characters, titles of 200 with no NUL, and 20,000 scans for each cousin. A photo may have 50 scans,
+2,000 boxes and 20,000 name tags.
 
 ## What's proved, and what's tested
 
 **Proved, from a photo's rows to its reply.** These start from whichever rows the SQL returned, and
 hold however the scans are placed. They say nothing of a request that panics or runs out of time.
-- A box that's moved to the shared frame covers the same pixels of the print, and comes back with
-  exactly the same coordinates (src/geometry.stet). A photo's reply has every box, exactly as it was
-  drawn (src/promises.stet).
+- At any scale, a box that's moved to the shared frame covers the same part of the print, and comes
+  back with exactly the same coordinates (src/geometry.stet). A photo's reply has every box, exactly as
+  it was drawn (src/promises.stet).
+- A carried face's rectangle covers its whole box, with no row or column to spare (src/geometry.stet,
+  src/views.stet).
 - Every two boxes of a face are on different scans and overlap enough. Matching leaves two faces apart
   only if joining them would break that (src/matching.stet). Every box is in a face, and none is
   repeated (src/faces.stet, src/catalog.stet).
@@ -119,6 +160,14 @@ hold however the scans are placed. They say nothing of a request that panics or 
   only tested.
 - The JSON of a photo or a scan leaves none of that out (src/promises.stet).
 
+**Proved of one box or two** (src/geometry.stet, src/matching.stet)
+- Lining up changes only a scan's offset, and puts the two boxes' centers together, with a half going to
+  the lower number. It gives up only if no offset within the limits does that. That a merge gives it the
+  right boxes is only tested.
+- Multiplying scales and offsets by one number doesn't change whether two boxes may be combined, how
+  close they are or whether they're on the same spot, nor whether or where a scan shows a box. That a
+  whole photo's faces, votes and marks then stay the same is only tested (src/catalog.tests).
+
 **Proved, or checked by the compiler, of the routes** (src/main.stet, src/merges.stet). These say which
 functions and tables a route can use, and not what its SQL does with them.
 - Merging and detaching write only by the statements that place a scan. Neither can write a name
@@ -130,13 +179,15 @@ functions and tables a route can use, and not what its SQL does with them.
 - Postgres refuses to commit a transaction that both updates a scan and deletes a name tag, or one that
   updates a tag or a box (src/database.stet). That catches a slip in psql or another program too, but
   `truncate`, `set constraints` and `reset all` can get past the first rule.
+- Postgres refuses a scale that's out of range, or that takes a side past 1,000,000.
 - Each write to the tags is limited to the caller's own, and a cousin has at most one on each box.
 
 **Only tested,** mostly by running the server on Postgres:
 - What the SQL reads and saves, including which names a vote replaces and where a merge puts each scan.
-  A plain model follows the server as boxes are drawn and deleted, and scans are merged, corrected and
-  detached. After each step it's compared with the saved names, and with every photo, scan and search
-  (src/regrouping.tests).
+  A plain model follows the server as boxes are drawn and deleted, and scans are merged, scaled, lined
+  up, corrected and detached. After each step it's compared with the saved names, and with every photo,
+  scan and search (src/regrouping.tests).
+- The counts in a merge's reply, which merges are refused, and that those change nothing.
 - That the closest boxes are combined first, how ties go, and that a face's oldest box comes first.
 - Which spellings are the same name, such as O'Brien and O’Brien, also in names that an earlier build
   saved.
