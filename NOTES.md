@@ -1,7 +1,10 @@
 # Notes
 
 ## Open questions
-None.
+- **Should deleting a scan take other cousins' names with it?** `with_boxes=true` is to delete the boxes
+  "whoever drew them", but by rule 4 only the cousin who gave a name can take it back. Here rule 4 wins.
+  While another cousin has a name on any of the scan's boxes, the deletion gets 409, `named_by_others`, as
+  deleting that box does. So a stray box that was drawn with a name still leaves the scan's owner waiting.
 
 ## Rules that must always hold
 1. At any scale, a box that's moved to the shared frame and back has exactly the same pixel coordinates.
@@ -18,6 +21,8 @@ None.
 11. Multiplying all of a photo's scales and offsets by one whole number, within the limits, changes no
     face's boxes, votes or mark, and nothing that a scan shows.
 12. A merge that's refused changes nothing.
+13. A scan and its boxes are deleted together or not at all. A deletion that's refused changes nothing.
+14. Deleting a scan changes no other photo.
 
 ## Other rules
 - A server holds one family, who all see the whole catalog.
@@ -28,7 +33,9 @@ None.
 - Case follows Unicode's default rules and not Turkish ones, so İPEK and ipek are two names.
 - The organizer is a cousin called "Organizer", with one vote. A new cousin can't take another's name.
   Two who were added while their spellings counted as different names stay separate voters.
-- Only the cousin who drew a box can delete it, even if theirs have used up a photo's quota.
+- Only the cousin who drew a box can delete it by itself, even if theirs have used up a photo's quota.
+- `with_boxes` is exactly `true` or `false`. Anything else gets 400, even if it's empty, and before the
+  scan is looked at. The other refusals come in the order 404, 403, `merged`, `has_boxes`, `named_by_others`.
 - A scale that a merge leaves out is 1, even if the scan had another. New scans have 1, and so do
   those that were saved before there were scales.
 - Lining up rounds an offset that ends in a half to the lower number, so -0.5 is -1. Only the offset is
