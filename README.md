@@ -86,6 +86,7 @@ Each takes a bearer token, and any body is JSON. The organizer can also do all t
 | Cousin | `DELETE /boxes/:id/vote` | Takes back their names for that face |
 | Cousin | `DELETE /boxes/:id` | Deletes their own box, unless another cousin has named it |
 | Cousin | `DELETE /scans/:id` | Deletes their own scan, if it's unmerged and has no boxes |
+| Cousin | `DELETE /scans/:id?with_boxes=true` | Deletes their own unmerged scan with its boxes, whoever drew them, unless another cousin has named one |
 | Cousin | `GET /photos/:id` | Shows a photo's faces in its shared frame, with their boxes, names and votes |
 | Cousin | `GET /scans/:id` | Shows the faces that can be seen on one scan, in its own pixels |
 | Cousin | `GET /together?first=…&second=…` | Lists the photos of two people together, each with `disputed` |
@@ -106,6 +107,11 @@ smallest rectangle of that scan's whole pixels that covers its box.
 **A merge gets 400** unless each scan has either both `x` and `y`, or `line_up`. Its `code` is
 `bad_line_up` for a box on the wrong scan, and `too_large` if a scaled side or a worked-out offset passes
 the limit. A box that doesn't exist gets 404.
+
+**Deleting a scan gets 409** with the `code` `merged` until the organizer detaches it, and with `has_boxes`
+if it has any and `with_boxes` is left out or `false`. With `with_boxes=true` the owner's own names go too.
+But only the cousin who gave a name can take it back, so it gets `named_by_others` until the others have,
+by `DELETE /boxes/:id/vote`. `GET /scans/:id` shows who they are. Any other value of `with_boxes` gets 400.
 
 **Boxes are combined** if they're on different scans and share at least half of the pixels that they
 cover together in the shared frame. The closest are combined first, and every two boxes of a face have

@@ -85,6 +85,11 @@ pub fn own_boxes(cousin: Cousin) -> sql.Writable<Boxes, sql.Everyone> {
   Boxes.rows().restrict_to("cousin_id = {id_of(cousin)}")
 }
 
+// Whoever drew them, so that they can be deleted with their scan.
+pub fn boxes_on_own_scans(cousin: Cousin) -> sql.Writable<Boxes, sql.Everyone> {
+  Boxes.rows().restrict_to("scan_id in (select scan.id from {own_scans(cousin)})")
+}
+
 pub type Tags {}
 
 Tags is tables.Shared {

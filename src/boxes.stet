@@ -57,6 +57,24 @@ fn delete_box(cousin: Cousin, edit tx: Tx, id: Int) {
   tx.must_change("delete from {access.own_boxes(cousin)} where id = {id}")
 }
 
+// Deletes every box on one of the cousin's scans, unless another's name would go with them.
+pub fn clear_scan(edit tx: Tx, cousin: Cousin, scan_id: Int) {
+  others = tx.one<Int>("""
+    select tag.id from {access.tags()} join {access.boxes()} on box.id = tag.box_id
+    where box.scan_id = {scan_id} and tag.cousin_id <> {access.id_of(cousin)} limit 1
+    """)
+  if others is not none {
+    fail error.conflict("another cousin has named a box on that scan", code: "named_by_others")
+  }
+
+  tx.execute("""
+    delete from {access.own_tags(cousin)}
+    where box_id in (select box.id from {access.boxes()} where box.scan_id = {scan_id})
+    """)
+
+  tx.execute("delete from {access.boxes_on_own_scans(cousin)} where scan_id = {scan_id}")
+}
+
 fn add_tag(edit tx: Tx, cousin: Cousin, box_id: Int, name: Name) {
   tx.execute("""
     insert into {access.own_tags(cousin)} (box_id, cousin_id, name, name_key)

@@ -9,6 +9,7 @@ import server/row
 import server/row_ids { Id }
 import server/verbs { Verbs }
 import ./access { Cousin, Scans }
+import ./boxes
 import ./catalog
 import ./geometry { Length }
 import ./quotas
@@ -62,8 +63,13 @@ fn show_scan(_: Cousin, edit tx: Tx, id: Int) -> ScanView {
   views.of_scan(catalog.photo(edit tx, scan.photo_id), scan)
 }
 
-// For a scan that was entered by mistake. Nobody else's work goes with it.
-fn delete_scan(cousin: Cousin, edit tx: Tx, id: Int) {
+// A Bool would take other spellings too, such as 1.
+type TrueOrFalse = Text where it == "true" or it == "false", "has to be true or false"
+
+data Deletion is http.Query { with_boxes: TrueOrFalse = "false" }
+
+// For a scan that was entered by mistake. Others' boxes may go with it, but never their names.
+fn delete_scan(cousin: Cousin, edit tx: Tx, id: Int, deletion: Deletion) {
   scan = catalog.scan(edit tx, id)
   if scan.cousin_id != access.id_of(cousin) {
     fail error.forbidden("only the cousin who entered a scan can delete it")
@@ -72,6 +78,8 @@ fn delete_scan(cousin: Cousin, edit tx: Tx, id: Int) {
   if catalog.is_merged(edit tx, scan) {
     fail error.conflict("the organizer has to detach that scan first", code: "merged")
   }
+
+  if deletion.with_boxes == "true" { boxes.clear_scan(edit tx, cousin, id) }
 
   if tx.one<Int>("select id from {access.boxes()} where scan_id = {id} limit 1") is not none {
     fail error.conflict("that scan still has boxes", code: "has_boxes")

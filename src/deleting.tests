@@ -1,0 +1,177 @@
+// A cousin deletes a mistaken scan along with its boxes.
+import keys
+import server/scenarios { Reply, TestClient }
+import server/test_db
+import ./family {
+  draw, enrolled, enter_scan, faces_in, name_body, organizer, photos_of, run_sql, server_keys,
+  stacked, vote_for, with_server,
+}
+
+with scenarios
+with keys.Keys, keys.KeyChecks = server_keys()
+
+// Enters a scan, and draws Rose and then Walter on it. Returns the scan's id.
+fn picnic(cousin: TestClient) -> Int {
+  scan = enter_scan(cousin, 1000, 800)
+  _ = draw(cousin, scan, (300, 200, 100, 120), "Rose")
+  _ = draw(cousin, scan, (600, 220, 90, 110), "Walter")
+  scan
+}
+
+fn delete_with_boxes(cousin: TestClient, scan: Int) -> Reply {
+  cousin.delete("/scans/{scan}?with_boxes=true")
+}
+
+// Every saved scan, box and tag.
+fn saved_rows() -> List<List<Text?>> {
+  test_db.rows("""
+    select scan::text from scan union all select box::text from box union all
+    select tag::text from tag order by 1
+    """)
+}
+
+fn expect_conflict(reply: Reply, code: Str) {
+  expect reply.status() == 409 and reply.text_at("code") == code
+}
+
+test "a scan that's deleted with its boxes is in no list or search" {
+  with_server(() => {
+    ann = enrolled("Ann")
+    scan = picnic(ann)
+    expect delete_with_boxes(ann, scan).status() == 204
+
+    expect ann.get("/scans/{scan}").status() == 404 and ann.get("/photos/{scan}").status() == 404
+    expect ann.put("/boxes/1/vote", name_body("Rose")).status() == 404
+    expect delete_with_boxes(ann, scan).status() == 404
+    for list in ["/scans", "/photos", "/people", "/together?first=Rose&second=Walter"] {
+      expect ann.get(list).int_at("items.size") == 0
+    }
+  })
+}
+
+test "another cousin's stray box goes with the scan" {
+  with_server(() => {
+    (ann, bo) = (enrolled("Ann"), enrolled("Bo"))
+    scan = picnic(ann)
+    stray = draw(bo, scan, (50, 50, 40, 40))
+    expect ann.delete("/boxes/{stray}").status() == 403
+    expect delete_with_boxes(ann, scan).status() == 204
+    expect bo.delete("/boxes/{stray}").status() == 404
+  })
+}
+
+test "deleting a scan that was entered twice leaves the first as it was" {
+  with_server(() => {
+    ann = enrolled("Ann")
+    first = picnic(ann)
+    (before, rows) = (ann.get("/photos/{first}").body, saved_rows())
+    second = picnic(ann)
+    expect photos_of("Rose", "Walter") == [(first, false), (second, false)]
+
+    expect delete_with_boxes(ann, second).status() == 204
+    expect photos_of("Rose", "Walter") == [(first, false)]
+    expect ann.get("/photos/{first}").body == before and saved_rows() == rows
+    expect ann.get("/people").json_at("items") == `[{"name":"Rose"},{"name":"Walter"}]`
+  })
+}
+
+test "a deletion that's refused changes nothing" {
+  with_server(() => {
+    (ann, bo) = (enrolled("Ann"), enrolled("Bo"))
+    scan = picnic(ann)
+    (before, rows) = (ann.get("/scans/{scan}").body, saved_rows())
+    for (cousin, query, status) in [
+      (ann, "", 409),
+      (ann, "?with_boxes=false", 409),
+      (ann, "?with_boxes=maybe", 400),
+      (bo, "?with_boxes=true", 403),
+      (organizer(), "?with_boxes=true", 403),
+    ] {
+      reply = cousin.delete("/scans/{scan}{query}")
+      expect reply.status() == status
+      if status == 409 { expect reply.text_at("code") == "has_boxes" }
+      expect ann.get("/scans/{scan}").body == before and saved_rows() == rows
+    }
+  })
+}
+
+test "with_boxes is exactly true or false, even for an empty scan" {
+  with_server(() => {
+    ann = enrolled("Ann")
+    scan = enter_scan(ann)
+    for value in [
+      "", "1", "0", "on", "off", "yes", "TRUE", "True", "true%20", "null", "false&with_boxes=true",
+    ] {
+      reply = ann.delete("/scans/{scan}?with_boxes={value}")
+      expect reply.status() == 400 and reply.text_at("field") == "with_boxes"
+    }
+
+    expect ann.delete("/scans/{scan}?with_boxes").status() == 400
+    expect ann.delete("/scans/{scan}?with_boxes=false").status() == 204
+  })
+}
+
+test "a merged scan has to be detached first, and the other keeps its box and its vote" {
+  with_server(() => {
+    (ann, bo) = (enrolled("Ann"), enrolled("Bo"))
+    (hers, his) = (picnic(ann), enter_scan(bo, 1000, 800))
+    lily = draw(bo, his, (300, 200, 100, 120), "Lily")
+    photo = stacked([hers, his])
+    rows = saved_rows()
+    expect_conflict(delete_with_boxes(ann, hers), "merged")
+    expect saved_rows() == rows
+
+    expect organizer().post("/scans/{hers}/detach", "").status() == 200
+    expect delete_with_boxes(ann, hers).status() == 204
+
+    // His photo still has the id that began as hers.
+    expect faces_in(photo) == ["{lily}: Lily(Bo)"]
+    shown = bo.get("/scans/{his}")
+    expect shown.int_at("faces.size") == 1 and shown.int_at("faces.0.box_id") == lily
+    expect shown.json_at("faces.0.names")
+      == `[{"name":"Lily","votes":1,"voters":["Bo"],"earlier":[]}]`
+    expect shown.json_at("faces.0.disputed") == "false"
+  })
+}
+
+test "an empty scan is deleted either way, and a full one in one go" {
+  with_server(() => {
+    ann = enrolled("Ann")
+    scan = picnic(ann)
+    (one, other) = (enter_scan(ann), enter_scan(ann))
+    expect delete_with_boxes(ann, one).status() == 204
+    expect ann.delete("/scans/{other}").status() == 204
+
+    run_sql("""
+      with boxes as (
+        insert into box (scan_id, cousin_id, x, y, width, height)
+        select {scan}, 2, 0, 0, 5, 5 from generate_series(1, 1998) returning id
+      )
+      insert into tag (box_id, cousin_id, name, name_key) select id, 2, id, id from boxes
+      """)
+    expect delete_with_boxes(ann, scan).status() == 204
+    expect ann.get("/scans").int_at("items.size") == 0 and saved_rows().is_empty()
+  })
+}
+
+test "deleting a scan never takes another cousin's name with it" {
+  with_server(() => {
+    (ann, bo) = (enrolled("Ann"), enrolled("Bo"))
+    scan = picnic(ann)
+
+    // It makes no difference who drew the box, who named it, or whether they agree with Ann.
+    box = if each(true, false) { 1 } else { draw(bo, scan, (50, 50, 40, 40)) }
+    for (namer, name) in [(bo, "Lily"), (bo, "Rose"), (organizer(), "Iris")] {
+      vote_for(namer, box, name)
+      rows = saved_rows()
+      expect_conflict(delete_with_boxes(ann, scan), "named_by_others")
+      expect_conflict(ann.delete("/scans/{scan}"), "has_boxes")
+      expect saved_rows() == rows
+      expect namer.delete("/boxes/{box}/vote").status() == 204
+    }
+
+    // Her own name is hers to take back, even on his box.
+    vote_for(ann, box, "Iris")
+    expect delete_with_boxes(ann, scan).status() == 204 and saved_rows().is_empty()
+  })
+}
