@@ -7,16 +7,23 @@ import ./views { BoxView, FaceOnScan, FaceView, Fit, NameView, PhotoView, Placed
 pub type Relative = ann | bo
 pub type Person = lily | rose | walter
 
-pub data Scan { id: Int, photo: Int, layout: Layout }
+pub data Scan { id: Int, by: Relative, photo: Int, layout: Layout }
 
 // `area` is in the scan's own pixels.
 pub data Drawn { id: Int, scan: Int, by: Relative, area: Area }
 pub data Said { box: Int, by: Relative, person: Person }
 
-// Each list is oldest first. Scans are never deleted, so their ids count from 1.
+// Each list is oldest first.
 pub data Model { scans: List<Scan> = [], boxes: List<Drawn> = [], said: List<Said> = [] }
 
-pub fn Model.scan(self, id: Int) -> Scan { @scans[id - 1] }
+pub fn Model.scan(self, id: Int) -> Scan {
+  @scans.first_where(scan => scan.id == id) else panic("that scan hasn't been deleted")
+}
+
+// Replaces the scan that has this one's id.
+pub fn Model.update(edit self, scan: Scan) {
+  @scans = @scans.map(each => if each.id == scan.id { scan } else { each })
+}
 
 pub fn Model.photos(self) -> List<Int> { Set.of(@scans.map(scan => scan.photo)).keys().sorted() }
 
@@ -101,7 +108,7 @@ pub fn Model.photo_view(self, photo: Int) -> PhotoView {
 }
 
 pub fn Model.scan_view(self, scan: Scan) -> ScanView {
-  Scan { id, photo, layout } = scan
+  Scan { id, photo, layout, .. } = scan
   covered = layout.covered()
   faces = @faces(photo).filter_map(face => {
     own = face.first_where(box => box.scan == id)

@@ -24,7 +24,8 @@ const true_layouts: List<Layout> = [
   Layout { width: 7, height: 13, turns: 3, x: 3, y: 0 },
 ]
 
-type ScanId = Int where 1 <= it <= 4
+// Which of those it is. That's also its id, until it's deleted and entered again.
+type ScanNumber = Int where 1 <= it <= 4
 
 // Where a box starts on the print. Each is 6 wide, so two overlap enough, and are on the same spot,
 // if they're within 2.
@@ -39,36 +40,72 @@ type Slip = Int where -3 <= it <= 3
 type Factor = Int where 1 <= it <= 3
 
 type Action =
-  | draw(Relative, ScanId, Column, Person?)
+  | draw(Relative, ScanNumber, Column, Person?)
   | delete(Relative, Nth)
   | vote(Relative, Nth, Person)
   | withdraw(Relative, Nth)
-  | merge(ScanId, ScanId)
-  | shift(ScanId, Slip)
-  | turn(ScanId)
-  | magnify(ScanId, Factor)
-  | scale(ScanId, Factor)
+  | merge(ScanNumber, ScanNumber)
+  | shift(ScanNumber, Slip)
+  | turn(ScanNumber)
+  | magnify(ScanNumber, Factor)
+  | scale(ScanNumber, Factor)
   | line_up(Nth, Nth)
-  | detach(ScanId)
+  | detach(ScanNumber)
+  | delete_scan(Relative, ScanNumber, Bool)
   | crash
 
-// Each of these methods takes its step in both the model and the server.
-type Both { model: Model, clients: List<TestClient> }
+// Each of these methods takes its step in both the model and the server. `ids` has each scan's id.
+type Both { model: Model, clients: List<TestClient>, ids: List<Int> = [0, 0, 0, 0] }
 
 fn Both.new() -> Both {
-  clients = Relative.all.map(each => enrolled(each.name))
-  scans = true_layouts.map(layout => {
-    id = enter_scan(clients[0], layout.width, layout.height)
-    Scan { id, photo: id, layout: Layout { width: layout.width, height: layout.height } }
-  })
-
-  Both { model: Model { scans }, clients }
+  var both = Both { model: Model {}, clients: Relative.all.map(each => enrolled(each.name)) }
+  for number in 1..=4 { both.enter(:ann, number) }
+  expect both.model.photos() == [1, 2, 3, 4]
+  both
 }
 
-fn Both.draw_box(edit self, by: Relative, scan: ScanId, column: Column, name: Person?) {
+fn Both.scan(self, number: ScanNumber) -> Scan { @model.scan(@ids[number - 1]) }
+
+fn Both.enter(edit self, by: Relative, number: ScanNumber) {
+  Layout { width, height, .. } = true_layouts[number - 1]
+  reply = @clients[Int(by)].post("/scans", family.scan_body(width, height))
+  (id, photo) = (reply.int_at("id"), reply.int_at("photo_id"))
+  expect not @model.photos().has(photo)
+  @model.scans.push(Scan { id, by, photo, layout: Layout { width, height } })
+  @ids[number - 1] = id
+}
+
+// If the scan goes, the other cousin enters it again, so there are always four.
+fn Both.delete_scan(edit self, by: Relative, number: ScanNumber, with_boxes: Bool) {
+  scan = @scan(number)
+  boxes = @model.boxes.filter(box => box.scan == scan.id).map(box => box.id)
+  reply = @clients[Int(by)].delete("/scans/{scan.id}?with_boxes={with_boxes}")
+  if scan.by != by {
+    expect reply.status() == 403
+  } else if @model.scans_in(scan.photo).size > 1 {
+    expect reply.text_at("code") == "merged"
+  } else if not with_boxes and not boxes.is_empty() {
+    expect reply.text_at("code") == "has_boxes"
+  } else if @model.said.any(each => boxes.has(each.box) and each.by != by) {
+    expect reply.text_at("code") == "named_by_others"
+  } else {
+    expect reply.status() == 204
+    for path in ["/scans/{scan.id}", "/photos/{scan.photo}"] {
+      expect organizer().get(path).status() == 404
+    }
+
+    @model.scans.retain(each => each != scan)
+    @model.boxes.retain(box => not boxes.has(box.id))
+    @model.said.retain(each => not boxes.has(each.box))
+    @enter(if by == :ann { :bo } else { :ann }, number)
+  }
+}
+
+fn Both.draw_box(edit self, by: Relative, number: ScanNumber, column: Column, name: Person?) {
+  scan = @scan(number).id
   pixels = plain.pixels_in((column, 2, 6, 4))
-  area = true_layouts[scan - 1].on_scan(pixels)
-  if not true_layouts[scan - 1].covered().has_all(pixels) {
+  area = true_layouts[number - 1].on_scan(pixels)
+  if not true_layouts[number - 1].covered().has_all(pixels) {
     expect @clients[Int(by)].post("/scans/{scan}/boxes", area_json(area)).status() == 400
     return
   }
@@ -120,19 +157,24 @@ fn typed(scan: Scan) -> json.Writer {
 fn Both.expect_merged(edit self, scans: [Scan], reply: scenarios.Reply) {
   photo = reply.int_at("photo_id")
   expect photo == scans.map(scan => scan.photo).min()
-  for scan in scans { @model.scans[scan.id - 1] = Scan { ..scan, photo } }
+  for scan in scans { @model.update(Scan { ..scan, photo }) }
   expect json.decode<List<Fit>>(reply.json_at("scans")) == scans.map(scan => @model.fit(scan))
 }
 
+// Moves a scan in the model alone, ready for a merge.
+fn Both.lay(edit self, number: ScanNumber, layout: Layout) {
+  @model.update(Scan { ..@scan(number), layout })
+}
+
 // Merges the two scans' photos, with each scan where the model has it.
-fn Both.send_merge(edit self, a: ScanId, b: ScanId) {
-  scans = @scans_with(a, b)
+fn Both.send_merge(edit self, a: ScanNumber, b: ScanNumber) {
+  scans = @scans_with(@scan(a).id, @scan(b).id)
   @expect_merged(scans, post_merge(scans.map(scan => typed(scan))))
 }
 
 // Merges the two boxes' photos, and moves only the first box's scan, which is listed last.
 fn Both.line_up(edit self, box: Drawn, with_box: Drawn) {
-  Scan { id, photo, layout } = @model.scan(box.scan)
+  Scan { id, by, photo, layout } = @model.scan(box.scan)
   earlier = @scans_with(id, with_box.scan).filter(scan => scan.id != id)
   last = scaled(family.lined_up(id, box.id, with_box.id, layout.turns), layout.scale)
   reply = post_merge(earlier.map(scan => typed(scan)) + [last])
@@ -141,24 +183,25 @@ fn Both.line_up(edit self, box: Drawn, with_box: Drawn) {
     return
   }
 
-  moved = Scan { id, photo, layout: layout.lined_up(box.area, @model.pixels(with_box)) }
+  moved = Scan { id, by, photo, layout: layout.lined_up(box.area, @model.pixels(with_box)) }
   @expect_merged(earlier + [moved], reply)
 }
 
-fn Both.detach(edit self, id: ScanId) {
+fn Both.detach(edit self, number: ScanNumber) {
+  Scan { id, by, photo, layout } = @scan(number)
   reply = organizer().post("/scans/{id}/detach", "")
-  Scan { photo, layout, .. } = @model.scan(id)
   if @model.scans_in(photo).size == 1 {
     expect reply.status() == 409
     return
   }
 
   expect not @model.photos().has(reply.int_at("photo_id"))
-  @model.scans[id - 1] = Scan {
+  @model.update(Scan {
     id,
+    by,
     photo: reply.int_at("photo_id"),
     layout: Layout { width: layout.width, height: layout.height },
-  }
+  })
 }
 
 fn Both.nth_box(self, nth: Nth) -> Drawn? {
@@ -172,38 +215,35 @@ fn Both.apply(edit self, action: Action) {
     :vote(by, nth, person) => @vote(by, @nth_box(nth) else return, person)
     :withdraw(by, nth) => @withdraw(by, @nth_box(nth) else return)
     :merge(a, b) => {
-      for id in [a, b] { @model.scans[id - 1].layout = true_layouts[id - 1] }
+      for number in [a, b] { @lay(number, true_layouts[number - 1]) }
       @send_merge(a, b)
     }
-    :shift(id, slip) => {
-      right = true_layouts[id - 1]
-      @model.scans[id - 1].layout = Layout { ..right, x: right.x + slip }
-      @send_merge(id, id)
+    :shift(number, slip) => {
+      right = true_layouts[number - 1]
+      @lay(number, Layout { ..right, x: right.x + slip })
+      @send_merge(number, number)
     }
-    :turn(id) => {
-      edit layout = @model.scans[id - 1].layout
-      layout.turns = (layout.turns + 1) % 4
-      @send_merge(id, id)
+    :turn(number) => {
+      layout = @scan(number).layout
+      @lay(number, Layout { ..layout, turns: (layout.turns + 1) % 4 })
+      @send_merge(number, number)
     }
-    :magnify(id, scale) => {
-      for scan in @model.scans_in(@model.scan(id).photo) {
-        right = true_layouts[scan.id - 1]
-        @model.scans[scan.id - 1].layout = Layout {
-          ..right,
-          scale,
-          x: right.x * scale,
-          y: right.y * scale,
-        }
+    :magnify(number, scale) => {
+      for other in 1..=4 {
+        if @scan(other).photo != @scan(number).photo { continue }
+        right = true_layouts[other - 1]
+        @lay(other, Layout { ..right, scale, x: right.x * scale, y: right.y * scale })
       }
 
-      @send_merge(id, id)
+      @send_merge(number, number)
     }
-    :scale(id, scale) => {
-      @model.scans[id - 1].layout.scale = scale
-      @send_merge(id, id)
+    :scale(number, scale) => {
+      @lay(number, Layout { ..@scan(number).layout, scale })
+      @send_merge(number, number)
     }
     :line_up(nth, other) => @line_up(@nth_box(nth) else return, @nth_box(other) else return)
-    :detach(id) => @detach(id)
+    :detach(number) => @detach(number)
+    :delete_scan(by, number, with_boxes) => @delete_scan(by, number, with_boxes)
     :crash => {
       kill()
       start([])
@@ -328,5 +368,19 @@ test "a wrong scale parts a face, and the right one joins it again once it's lin
 
     both.play([:scale(2, 3), :line_up(2, 1), :line_up(0, 1)])
     expect faces_in(1) == ["1: rose(ann)", "2+3: lily(bo) walter(~bo) disputed", "5:"]
+  })
+}
+
+test "a scan goes once it's detached and the other cousin's name is withdrawn, and can be replaced" {
+  with_server(() => {
+    var both = crowded_print()
+    both.play([:delete_scan(:ann, 2, true), :detach(2), :delete_scan(:ann, 2, true)])
+    expect both.ids == [1, 2, 3, 4]
+
+    both.play([:withdraw(:bo, 2), :delete_scan(:ann, 2, false), :delete_scan(:ann, 2, true)])
+    expect both.ids == [1, 5, 3, 4] and faces_in(1) == ["1: rose(ann)", "2: walter(bo)"]
+
+    both.play([:delete_scan(:ann, 2, true), :draw(:bo, 2, 1, :lily), :merge(2, 3)])
+    expect faces_in(1) == ["1+6: lily(bo) rose(ann) disputed", "2: walter(bo)"]
   })
 }
