@@ -1,5 +1,6 @@
 // A cousin deletes a mistaken scan along with its boxes.
 import keys
+import tasks
 import server/scenarios { Reply, TestClient }
 import server/test_db
 import ./family {
@@ -173,5 +174,79 @@ test "deleting a scan never takes another cousin's name with it" {
     // Her own name is hers to take back, even on his box.
     vote_for(ann, box, "Iris")
     expect delete_with_boxes(ann, scan).status() == 204 and saved_rows().is_empty()
+  })
+}
+
+// Ann deletes her scan while another request is made, in many orders. Returns her reply first.
+fn delete_during(ann: TestClient, scan: Int, other: fn() -> Reply) -> List<Reply> {
+  delay = Duration.from_ms(each(0, 2, 100))
+  simulate(only: [], () => tasks.map_index(2, i => {
+    if i == 1 { return other() }
+    scenarios.wait(delay)
+    delete_with_boxes(ann, scan)
+  }))
+}
+
+test "if a scan is deleted as another cousin names a box, only one of those succeeds" {
+  set_time_limit(5m)
+  with_server(() => {
+    (ann, bo) = (enrolled("Ann"), enrolled("Bo"))
+    scan = picnic(ann)
+    replies = delete_during(ann, scan, () => bo.put("/boxes/1/vote", name_body("Lily")))
+    if replies[0].status() == 204 {
+      expect replies[1].status() == 404 and saved_rows().is_empty()
+    } else {
+      expect_conflict(replies[0], "named_by_others")
+      expect replies[1].status() == 204
+      expect faces_in(scan) == ["1: Lily(Bo) Rose(Ann) disputed", "2: Walter(Ann)"]
+    }
+  })
+}
+
+test "a box that's drawn as its scan is deleted is either refused or goes too" {
+  set_time_limit(5m)
+  with_server(() => {
+    (ann, bo) = (enrolled("Ann"), enrolled("Bo"))
+    scan = picnic(ann)
+    body = family.area_json((50, 50, 40, 40))
+    replies = delete_during(ann, scan, () => bo.post("/scans/{scan}/boxes", body))
+    expect replies[0].status() == 204 and replies[1].status() is 201 | 404
+    expect saved_rows().is_empty()
+  })
+}
+
+test "if a scan is deleted and merged at once, only one of those succeeds" {
+  set_time_limit(5m)
+  with_server(() => {
+    (ann, bo) = (enrolled("Ann"), enrolled("Bo"))
+    his = picnic(bo)
+    rows = saved_rows()
+    hers = picnic(ann)
+    layout = [family.at(his, 5, 5), family.at(hers, 5, 5)]
+    replies = delete_during(ann, hers, () => family.post_merge(layout))
+    if replies[0].status() == 204 {
+      expect replies[1].status() == 404 and saved_rows() == rows
+    } else {
+      expect_conflict(replies[0], "merged")
+      expect replies[1].status() == 200
+      expect faces_in(his) == ["1+3: Rose(Ann Bo)", "2+4: Walter(Ann Bo)"]
+    }
+  })
+}
+
+test "whatever fails during a deletion, the scan and its boxes go together or not at all" {
+  set_time_limit(5m)
+  with_server(() => {
+    (ann, bo) = (enrolled("Ann"), enrolled("Bo"))
+    _ = picnic(bo)
+    without = saved_rows()
+    scan = picnic(ann)
+    _ = draw(bo, scan, (50, 50, 40, 40))
+    whole = saved_rows()
+
+    reply = simulate(() => delete_with_boxes(ann, scan))
+    expect scenarios.becomes_true(5m, () => ann.get("/scans").end is :status(200))
+    rows = saved_rows()
+    expect rows == without or (rows == whole and reply.end is not :status(204))
   })
 }
