@@ -151,6 +151,40 @@ def crowded_faces():
         assert sum(len(face["boxes"]) for face in faces_of_row(lefts)) == 2000
 
 
+def largest_deletions():
+    """A cousin with 20,000 scans deletes two that have 2,000 boxes. One starts with 20,000 name tags."""
+    owner = call(ORGANIZER, "POST", "/cousins", {"name": "Ann"})
+    scans = [call(owner["token"], "POST", "/scans", {"width": 10, "height": 10})["id"] for _ in range(2)]
+    run_sql(f"""
+        insert into scan (cousin_id, title, width, height) select {owner['id']}, '', 10, 10 from generate_series(1, 19998);
+        with boxes as (
+          insert into box (scan_id, cousin_id, x, y, width, height)
+          select scan, 1 + n % 12, 0, 0, 9, 9 from generate_series(1, 2000) n, unnest(array{scans}) scan
+          returning id, scan_id
+        )
+        insert into tag (box_id, cousin_id, name, name_key)
+        select id, cousin, name, name from boxes, unnest(array{[owner['id'], *range(2, 11)]}) cousin,
+          lateral (select rpad(id || '.' || cousin, 100, '𝄞') as name) named
+        where cousin = {owner['id']} or scan_id = {scans[1]}
+        """)
+
+    def delete(scan, status):
+        return timed(owner["token"], "DELETE", f"/scans/{scan}?with_boxes=true", status=status)
+
+    before = call(ORGANIZER, "GET", f"/scans/{scans[1]}")
+    assert sum(len(face["names"]) for face in before["faces"]) == 20_000
+    delete(scans[0], 204)
+    assert delete(scans[1], 409)["code"] == "named_by_others"
+    assert call(ORGANIZER, "GET", f"/scans/{scans[1]}") == before
+
+    run_sql(f"""
+        delete from tag where cousin_id <> {owner['id']} and box_id in (select id from box where scan_id = {scans[1]})
+        """)
+    delete(scans[1], 204)
+    for scan in scans:
+        call(ORGANIZER, "GET", f"/scans/{scan}", status=404)
+
+
 with running_server():
     cousins_at_once()
     largest_photo()
@@ -158,3 +192,4 @@ with running_server():
     faces_on_one_spot()
     faces_that_nearly_join()
     crowded_faces()
+    largest_deletions()
