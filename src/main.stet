@@ -24,11 +24,12 @@ claim never uses access.own_tags except [
   boxes.delete_box,
   boxes.vote,
   boxes.withdraw_vote,
-  scans.delete_scan,
+  boxes.clear_scan,
 ]
 
 claim never uses access.own_boxes except [boxes.draw_box, boxes.delete_box]
-claim never uses access.boxes_on_own_scans except [scans.delete_scan]
+claim never uses access.boxes_on_own_scans except [boxes.clear_scan]
+claim never uses boxes.clear_scan except [scans.delete_scan]
 
 // A cousin only adds and deletes scans. Placing them is for the organizer's two requests.
 claim never uses access.own_scans except [scans.add_scan, scans.delete_scan]

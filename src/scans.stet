@@ -70,6 +70,15 @@ data Deletion is http.Query { with_boxes: TrueOrFalse = "false" }
 
 // For a scan that was entered by mistake. Others' boxes may go with it, but never their names.
 fn delete_scan(cousin: Cousin, edit tx: Tx, id: Int, deletion: Deletion) {
+  // Boxes only go if that was asked for, from the caller's own scan, and never from a merged photo.
+  claim before boxes.clear_scan(_, _, cleared) {
+    cleared == id and deletion.with_boxes == "true" and any catalog.scan(_, asked) returned found {
+      asked == id
+        and found.cousin_id == access.id_of(cousin)
+        and any catalog.is_merged(_, checked) returned merged { checked == found and not merged }
+    }
+  }
+
   scan = catalog.scan(edit tx, id)
   if scan.cousin_id != access.id_of(cousin) {
     fail error.forbidden("only the cousin who entered a scan can delete it")
