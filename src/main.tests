@@ -195,6 +195,10 @@ fn set_up_family(name: Str) -> Customer {
   expect family.post_merge(layout.map(scan => family.scaled(scan, 2))).status() == 200
   _ = first.delete("/scans/{enter_scan(first)}")
   _ = enter_scan(first)
+
+  // The second owns a scan that has one of the first's names on it.
+  _ = second.delete("/scans/{enter_scan(second)}?with_boxes=true")
+  _ = draw(first, enter_scan(second), spots[0], "Rose")
   _ = first.get("/together?first=Rose&second={name}%20senior")
 
   others_tags: Sql =
