@@ -174,10 +174,12 @@ hold however the scans are placed. They say nothing of a request that panics or 
   close they are or whether they're on the same spot, nor whether or where a scan shows a box. That a
   whole photo's faces, votes and marks then stay the same is only tested (src/catalog.tests).
 
-**Proved, or checked by the compiler, of the routes** (src/main.stet, src/merges.stet). These say which
-functions and tables a route can use, and not what its SQL does with them.
+**Proved, or checked by the compiler, of the routes** (src/main.stet, src/merges.stet, src/scans.stet).
+These say which functions and tables a route can use, and not what its SQL does with them.
 - Merging and detaching write only by the statements that place a scan. Neither can write a name
-  tag or a box. Only drawing, deleting a box, voting and withdrawing a vote can.
+  tag or a box. Only drawing, deleting a box or a scan, voting and withdrawing a vote can.
+- A scan's boxes are only cleared given `with_boxes=true`, and once that scan has been found to be the
+  caller's own and unmerged. No other route clears them.
 - Every route but `/healthz` asks for a token, and merging and detaching ask for the organizer's role.
   Telling whose token it is is only tested.
 
@@ -187,12 +189,16 @@ functions and tables a route can use, and not what its SQL does with them.
   `truncate`, `set constraints` and `reset all` can get past the first rule.
 - Postgres refuses a scale that's out of range, or that takes a side past 1,000,000.
 - Each write to the tags is limited to the caller's own, and a cousin has at most one on each box.
+- Postgres refuses to delete a scan that still has a box, or a box that still has a name.
 
 **Only tested,** mostly by running the server on Postgres:
 - What the SQL reads and saves, including which names a vote replaces and where a merge puts each scan.
   A plain model follows the server as boxes are drawn and deleted, and scans are merged, scaled, lined
-  up, corrected and detached. After each step it's compared with the saved names, and with every photo,
-  scan and search (src/regrouping.tests).
+  up, corrected, detached and deleted. After each step it's compared with the saved names, and with every
+  photo, scan and search (src/regrouping.tests).
+- That a scan and its boxes go together or not at all, even in a race or a failure, and that no other
+  photo changes. That another cousin's name gets the deletion a 409, and that a refusal changes nothing
+  (src/deleting.tests).
 - The counts in a merge's reply, which merges are refused, and that those change nothing.
 - That the closest boxes are combined first, how ties go, and that a face's oldest box comes first.
 - Which spellings are the same name, such as O'Brien and O’Brien, also in names that an earlier build

@@ -8,7 +8,7 @@ limits src/main.stet
   // One file says which rows a statement can reach. Plain SQL can reach any (stet doc POSTGRES).
   only src/access may use server/tables
 
-  // Names are only changed by a cousin's own vote, and never by a merge.
+  // Names are only changed by the cousin who gave them, and never by a merge.
   only src/boxes may use src/access.own_tags
   only src/merges may use src/access.scans_to_place
   nobody may use db.unchecked
