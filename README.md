@@ -158,28 +158,32 @@ hold however the scans are placed. They say nothing of a request that panics or 
 - A scan's reply has just the faces that have a box on it, or one that reaches a pixel of it. Each is
   in the scan's own pixels, with all of its names, and is marked as it is in the photo (src/views.stet).
 - Two people count as together exactly when they're named on two different faces, and as disputed
-  exactly when a face with either name has another too, or has a rival (src/faces.stet). Of the photos
-  that a search reads, it lists just those, marked that way, and one request reads at most 200
-  (src/search.stet). Finding the photos to read is only tested.
+  exactly when a face with either name has another too, or has a rival (src/faces.stet).
+- A search reads at most 200 photos for a page. Of those, it lists just the ones where the two are
+  together, and marks the disputed ones (src/search.stet). Finding the photos to read, and going on to the
+  next page, are only tested. So it isn't proved that a search misses no photo.
 - Two people who are named on the same spot never count as together without the photo being marked,
   given that their boxes are inside their scans (src/promises.stet). That other boxes are refused is
   only tested.
-- The JSON of a photo or a scan leaves none of that out (src/promises.stet).
+- The JSON of a photo or a scan leaves none of that out (src/promises.stet). A search's JSON is only tested.
 
 **Proved of one box or two** (src/geometry.stet, src/matching.stet)
 - Lining up changes only a scan's offset, and puts the two boxes' centers together, with a half going to
   the lower number. It gives up only if no offset within the limits does that. That a merge gives it the
   right boxes is only tested.
-- Multiplying scales and offsets by one number doesn't change whether two boxes may be combined, how
-  close they are or whether they're on the same spot, nor whether or where a scan shows a box. That a
-  whole photo's faces, votes and marks then stay the same is only tested (src/catalog.tests).
+- Multiplying every scale and offset by one number changes nothing about how two boxes compare: whether
+  they may be combined, how close they are, or whether they're on the same spot. Each scan shows a box
+  just as before. That a whole photo's faces, votes and marks stay the same is only tested
+  (src/catalog.tests).
 
 **Proved, or checked by the compiler, of the routes** (src/main.stet, src/merges.stet, src/scans.stet).
-These say which functions and tables a route can use, and not what its SQL does with them.
+These say which functions a route can use, and not what its SQL does. They cover the ways to write that
+src/access.stet has today, and wouldn't notice a new one.
 - Merging and detaching write only by the statements that place a scan. Neither can write a name
   tag or a box. Only drawing, deleting a box or a scan, voting and withdrawing a vote can.
-- A scan's boxes are only cleared given `with_boxes=true`, and once that scan has been found to be the
-  caller's own and unmerged. No other route clears them.
+- Deleting a scan takes its boxes only given `with_boxes=true`, and only after lookups have said that the
+  scan is the caller's own and isn't merged. That those lookups are right, and that no other scan's boxes
+  go, is only tested.
 - Every route but `/healthz` asks for a token, and merging and detaching ask for the organizer's role.
   Telling whose token it is is only tested.
 
