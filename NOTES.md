@@ -1,10 +1,7 @@
 # Notes
 
 ## Open questions
-- **Should deleting a scan take other cousins' names with it?** `with_boxes=true` is to delete the boxes
-  "whoever drew them", but by rule 4 only the cousin who gave a name can take it back. Here rule 4 wins.
-  While another cousin has a name on any of the scan's boxes, the deletion gets 409, `named_by_others`, as
-  deleting that box does. So a stray box that was drawn with a name still leaves the scan's owner waiting.
+None.
 
 ## Rules that must always hold
 1. At any scale, a box that's moved to the shared frame and back has exactly the same pixel coordinates.
@@ -23,6 +20,8 @@
 12. A merge that's refused changes nothing.
 13. A scan and its boxes are deleted together or not at all. A deletion that's refused changes nothing.
 14. Deleting a scan changes no other photo.
+15. Deleting a scan never takes another cousin's name. While any of its boxes has one, even
+    `with_boxes=true` gets 409, `named_by_others`.
 
 ## Other rules
 - A server holds one family, who all see the whole catalog.

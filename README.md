@@ -135,6 +135,16 @@ is marked too, until the boxes are drawn tighter.
 characters, titles of 200 with no NUL, and 20,000 scans for each cousin. A photo may have 50 scans,
 2,000 boxes and 20,000 name tags.
 
+## What to watch for
+
+- A loose fit can leave two names for one face unmarked, as if they were two people.
+- One name on two faces is no dispute.
+- Taking back a vote clears the cousin's names from all of the face's boxes.
+- Deleting their own box takes a cousin's name on it too, even if the face remains.
+- The organizer can act as any cousin by replacing their token, which that cousin will notice.
+- A merge between two pages of a search can hide a photo until the search is begun again.
+- Many votes at once on a photo near the limits can fail.
+
 ## What's proved, and what's tested
 
 **Proved, from a photo's rows to its reply.** These start from whichever rows the SQL returned, and
