@@ -7,7 +7,7 @@ import server/scenarios { Reply, TestClient, as_user }
 import server/test_db
 import ./database
 import ./main
-import ./views { Fit, PhotoView }
+import ./views { Fit, NameView, PhotoView, ScanView }
 
 const organizer_token: Str = "the organizer's token for tests"
 
@@ -72,15 +72,31 @@ pub fn vote_for(cousin: TestClient, box: Int, name: Str) {
 // "1+3: Rose(Ann Bo) Lily(Cy) disputed". A cousin who only gave a name earlier has a ~.
 pub fn faces_in(photo: Int) -> List<Text> {
   json.decode<PhotoView>(organizer().get("/photos/{photo}").body).faces.map(face => {
-    var line = "{face.boxes.map(box => "{box.id}").join("+")}:"
-    for each in face.names {
-      expect each.votes == each.voters.size
-      line.add(" {each.name}({(each.voters + each.earlier.map(cousin => "~{cousin}")).join(" ")})")
-    }
-
-    if face.disputed { line.add(" disputed") }
-    line
+    face_line(face.boxes.map(box => box.id), face.names, face.disputed)
   })
+}
+
+// The same for the faces that a scan shows, each with just the box that it's shown by.
+pub fn faces_on(scan: Int) -> List<Text> {
+  json.decode<ScanView>(organizer().get("/scans/{scan}").body).faces
+    .map(face => { face_line([face.box_id], face.names, face.disputed) })
+}
+
+fn face_line(boxes: [Int], names: [NameView], is_disputed: Bool) -> Text {
+  var line = "{boxes.map(id => "{id}").join("+")}:"
+  for each in names {
+    expect each.votes == each.voters.size
+    line.add(" {each.name}({(each.voters + each.earlier.map(cousin => "~{cousin}")).join(" ")})")
+  }
+
+  if is_disputed { line.add(" disputed") }
+  line
+}
+
+// The first page of the list of people.
+pub fn people() -> List<Text> {
+  reply = organizer().get("/people")
+  List.filled_by(reply.int_at("items.size"), at => reply.text_at("items.{at}.name"))
 }
 
 // A scan's id, quarter turns, x and y.

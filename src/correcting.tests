@@ -1,0 +1,43 @@
+// A cousin corrects a name on a face that has boxes on several scans.
+import keys
+import server/scenarios { TestClient }
+import ./family {
+  Area, draw, enrolled, enter_scan, faces_in, faces_on, people, server_keys, stacked, vote_for,
+  with_server,
+}
+
+with scenarios
+with keys.Keys, keys.KeyChecks = server_keys()
+
+const spot: Area = (300, 200, 100, 120)
+
+// The ids of the two boxes that `duplicates` draws around one face.
+const box_a = 1
+const box_b = 3
+
+// Enters scan 1 with box A and Walter, and scan 2 with box B, and merges them as photo 1.
+pub fn duplicates(cousin: TestClient, name_of_a: Str, name_of_b: Str? = none) {
+  (first, second) = (enter_scan(cousin), enter_scan(cousin))
+  expect draw(cousin, first, spot, name_of_a) == box_a
+  _ = draw(cousin, first, (600, 220, 90, 110), "Walter")
+  expect draw(cousin, second, spot, name_of_b) == box_b
+  expect stacked([first, second]) == 1
+}
+
+// Checks the names of the face that has boxes A and B, in the photo and on both scans.
+fn expect_face(names: Str) {
+  expect faces_in(1) == ["1+3: {names}", "2: Walter(Ann)"]
+  expect faces_on(1) == ["1: {names}", "2: Walter(Ann)"]
+  expect faces_on(2) == ["3: {names}", "2: Walter(Ann)"]
+}
+
+test "a name is spelled as its oldest tag has it, even if that's on the newer box" {
+  with_server(() => {
+    (ann, bo, cy) = (enrolled("Ann"), enrolled("Bo"), enrolled("Cy"))
+    duplicates(ann, "Rose")
+    vote_for(bo, box_b, "MARY MCDONALD")
+    vote_for(cy, box_a, "Mary McDonald")
+    expect people() == ["MARY MCDONALD", "Rose", "Walter"]
+    expect_face("MARY MCDONALD(Bo Cy) Rose(Ann) disputed")
+  })
+}
