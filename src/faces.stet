@@ -19,11 +19,7 @@ pub type Face {
   claim every box in @boxes {
     every tag in box.tags { votes.shows(@names, tag) }
   }
-  claim every key, candidate in @names {
-    any box in @boxes {
-      any tag in box.tags { tag.key == key and tag.name == candidate.name }
-    }
-  }
+  claim every key, candidate in @names { is_oldest_spelling(@boxes, key, candidate.name) }
   claim votes.nobody_votes_twice(@names)
   claim every box in @boxes {
     every tag in box.tags {
@@ -38,6 +34,16 @@ pub type Face {
       not candidate.voters.has(cousin) and any box in @boxes { votes.gave(box.tags, cousin, key) }
     }
   }
+
+spec fn is_oldest_spelling(boxes: [FaceBox], key: Text, name: Text) -> Bool {
+  any box in boxes {
+    any tag in box.tags {
+      tag.key == key
+        and tag.name == name
+        and every other in boxes { votes.is_oldest(tag, other.tags) }
+    }
+  }
+}
 
 spec fn is_latest_name(boxes: [FaceBox], cousin: Text, key: Text) -> Bool {
   any box in boxes {

@@ -16,6 +16,12 @@ pub spec fn is_latest(tag: Tag, tags: [Tag]) -> Bool {
   }
 }
 
+pub spec fn is_oldest(tag: Tag, tags: [Tag]) -> Bool {
+  every other in tags {
+    if other.key == tag.key { tag.id <= other.id }
+  }
+}
+
 // Whether `names` shows this tag's name, and who gave it.
 pub spec fn shows(names: Map<Text, Candidate>, tag: Tag) -> Bool {
   names.get(tag.key) is some(found)
@@ -34,12 +40,14 @@ pub spec fn nobody_votes_twice(names: Map<Text, Candidate>) -> Bool {
   }
 }
 
-// Returns the competing names by their keys. Each is spelled as its first tag has it.
+// Returns the competing names by their keys. Each is spelled as its oldest tag has it.
 pub fn tally(tags: [Tag]) -> Map<Text, Candidate> {
   // No name is lost, and none is made up.
   claim every tag in tags { shows(result, tag) }
   claim every key, candidate in result {
-    any tag in tags { tag.key == key and tag.name == candidate.name }
+    any tag in tags {
+      tag.key == key and tag.name == candidate.name and is_oldest(tag, tags)
+    }
   }
 
   // Each cousin who named the face has exactly one vote, which goes to their latest name.
