@@ -29,6 +29,8 @@ None.
   count, so two relatives with one name need something to tell them apart, as in "John (b. 1901)".
 - The apostrophes U+0027, U+2018, U+2019 and U+02BC count as one, though a name is shown as it was
   typed. OBrien isn't O'Brien.
+- A face shows a name as its oldest tag of that name spells it, whichever box that's on. The list of
+  people goes by the oldest in the catalog.
 - Case follows Unicode's default rules and not Turkish ones, so İPEK and ipek are two names.
 - The organizer is a cousin called "Organizer", with one vote. A new cousin can't take another's name.
   Two who were added while their spellings counted as different names stay separate voters.

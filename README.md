@@ -163,6 +163,8 @@ hold however the scans are placed. They say nothing of a request that panics or 
   name is. A cousin is listed only under a name that they gave that face, and never in both its `voters`
   and its `earlier`. The face is marked as disputed exactly when it has two names or more, or a rival
   (the same files, and src/promises.stet).
+- A face spells each name as its oldest tag of that name does (src/votes.stet, src/faces.stet,
+  src/views.stet).
 - A face shows `rival_box_id` exactly when it has a rival, and that's the lowest id of its rivals'
   boxes. Marking rivals changes no box, name or vote (src/rivals.stet, src/views.stet).
 - A scan's reply has just the faces that have a box on it, or one that reaches a pixel of it. Each is

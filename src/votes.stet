@@ -8,7 +8,12 @@ pub Tag is Row
 
 // One of a face's competing names. A merge can bring together boxes that a cousin named
 // differently. They're then a voter for their latest name, and `earlier` for the others.
-pub data Candidate { name: Text, voters: Set<Text> = Set(), earlier: Set<Text> = Set() }
+pub data Candidate {
+  name: Text,
+  oldest_tag_id: Int,
+  voters: Set<Text> = Set(),
+  earlier: Set<Text> = Set(),
+}
 
 pub spec fn is_latest(tag: Tag, tags: [Tag]) -> Bool {
   every other in tags {
@@ -84,10 +89,15 @@ pub fn tally(tags: [Tag]) -> Map<Text, Candidate> {
     }
 
     invariant every key, candidate in names {
-      (any seen in tags { seen.key == key and seen.name == candidate.name })
-        and every cousin in candidate.voters {
-          latest.get(cousin) is some(vote) and vote.key == key
-        }
+      any seen in tags {
+        seen.key == key and seen.name == candidate.name and seen.id == candidate.oldest_tag_id
+      }
+    }
+
+    invariant every seen in tags[..done] { names[seen.key].oldest_tag_id <= seen.id }
+
+    invariant every key, candidate in names {
+      every cousin in candidate.voters { latest.get(cousin) is some(vote) and vote.key == key }
     }
 
     invariant every key, candidate in names {
@@ -96,7 +106,13 @@ pub fn tally(tags: [Tag]) -> Map<Text, Candidate> {
       }
     }
 
-    edit candidate = names.get_or_insert(tag.key, Candidate { name: tag.name })
+    edit candidate =
+      names.get_or_insert(tag.key, Candidate { name: tag.name, oldest_tag_id: tag.id })
+    if tag.id < candidate.oldest_tag_id {
+      candidate.name = tag.name
+      candidate.oldest_tag_id = tag.id
+    }
+
     if latest[tag.cousin].key == tag.key {
       candidate.voters.add(tag.cousin)
     } else {
