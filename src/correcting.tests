@@ -31,6 +31,10 @@ fn expect_face(names: Str) {
   expect faces_on(2) == ["3: {names}", "2: Walter(Ann)"]
 }
 
+fn detach(scan: Int) {
+  expect family.organizer().post("/scans/{scan}/detach", "").status() == 200
+}
+
 test "a name is spelled as its oldest tag has it, even if that's on the newer box" {
   with_server(() => {
     (ann, bo, cy) = (enrolled("Ann"), enrolled("Bo"), enrolled("Cy"))
@@ -39,5 +43,50 @@ test "a name is spelled as its oldest tag has it, even if that's on the newer bo
     vote_for(cy, box_a, "Mary McDonald")
     expect people() == ["MARY MCDONALD", "Rose", "Walter"]
     expect_face("MARY MCDONALD(Bo Cy) Rose(Ann) disputed")
+  })
+}
+
+test "correcting capitals on one box of a face respells the name on them all" {
+  with_server(() => {
+    ann = enrolled("Ann")
+    duplicates(ann, "mary mcdonald")
+    vote_for(ann, box_b, "Mary McDonald")
+    expect_face("Mary McDonald(Ann)")
+    expect people() == ["Mary McDonald", "Walter"]
+
+    detach(2)
+    expect faces_on(1) == ["1: Mary McDonald(Ann)", "2: Walter(Ann)"]
+    expect faces_on(2) == ["3: Mary McDonald(Ann)"]
+  })
+}
+
+test "a corrected spelling is newer than one that another cousin gave before it" {
+  with_server(() => {
+    (ann, bo) = (enrolled("Ann"), enrolled("Bo"))
+    duplicates(ann, "mary mcdonald")
+    vote_for(bo, each(box_a, box_b), "MARY MCDONALD")
+    vote_for(ann, box_b, "Mary McDonald")
+    expect_face("MARY MCDONALD(Ann Bo)")
+    expect people() == ["MARY MCDONALD", "Walter"]
+  })
+}
+
+test "a cousin with several names for a face keeps those that agree with the vote, in its spelling" {
+  // The box and the name of the vote, and then the two boxes once they're apart.
+  cases: List<(Int, Text, Text, Text)> = [
+    (box_a, "Iris", "1: Iris(Ann)", "3:"),
+    (box_a, "Rose", "1: Rose(Ann)", "3:"),
+    (box_b, "IRIS", "1: IRIS(Ann)", "3: IRIS(Ann)"),
+  ]
+
+  (box, name, first, second) = cases[each(0..cases.size)]
+  with_server(() => {
+    ann = enrolled("Ann")
+    duplicates(ann, "Iris", "Otto")
+    vote_for(ann, box, name)
+    expect_face("{name}(Ann)")
+
+    detach(2)
+    expect faces_on(1) == [first, "2: Walter(Ann)"] and faces_on(2) == [second]
   })
 }
