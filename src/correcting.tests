@@ -1,10 +1,12 @@
 // A cousin corrects a name on a face that has boxes on several scans.
 import keys
 import server/scenarios { TestClient }
+import server/test_db
 import ./family {
   Area, draw, enrolled, enter_scan, faces_in, faces_on, people, server_keys, stacked, vote_for,
-  with_server,
+  run_sql, with_server,
 }
+import ./names
 
 with scenarios
 with keys.Keys, keys.KeyChecks = server_keys()
@@ -88,5 +90,87 @@ test "a cousin with several names for a face keeps those that agree with the vot
 
     detach(2)
     expect faces_on(1) == [first, "2: Walter(Ann)"] and faces_on(2) == [second]
+  })
+}
+
+// ## Every way that a cousin may have named a face
+
+data SavedTag { id: Int, box: Int, cousin: Text, name: Text }
+
+fn saved_tags() -> List<SavedTag> {
+  rows = test_db.rows("""
+    select tag.id, box_id, cousin.name, tag.name from tag join cousin on cousin.id = cousin_id
+    order by box_id, tag.id
+    """)
+
+  rows.map(row => {
+    [id, box, cousin, name] = row.map(value => value else "null") else panic("it has four columns")
+    SavedTag {
+      id: id.to_int() else panic("it's an id"),
+      box: box.to_int() else panic("it's an id"),
+      cousin,
+      name,
+    }
+  })
+}
+
+const face: List<Int> = [1, 2, 3]
+
+fn SavedTag.is_anns_on_face(self) -> Bool { @cousin == "Ann" and face.has(@box) }
+
+// Gives each of the face's boxes the name from Ann that's listed for it, unless that's empty.
+fn set_anns_names(typed: [Str]) {
+  run_sql("delete from tag where cousin_id = 2 and box_id = any({face})")
+  for at, name in typed {
+    if name == "" { continue }
+    run_sql("""
+      insert into tag (box_id, cousin_id, name, name_key)
+      values ({face[at]}, 2, {name}, {names.key(name)})
+      """)
+  }
+}
+
+// Ann votes Iris on the box. This checks what has to be true of any vote.
+fn check_vote(ann: TestClient, box: Int) {
+  before = saved_tags()
+  vote_for(ann, box, "Iris")
+  after = saved_tags()
+
+  // Nobody else's names change, and no other face's.
+  expect after.filter(tag => not tag.is_anns_on_face())
+    == before.filter(tag => not tag.is_anns_on_face())
+
+  // Her tags on the face are all spelled as the vote was, and were given just now.
+  (had, has) =
+    (before.filter(tag => tag.is_anns_on_face()), after.filter(tag => tag.is_anns_on_face()))
+  expect has.all(tag => tag.name == "Iris" and before.all(other => other.id < tag.id))
+
+  // The vote names its box, and no other box gains a name.
+  named = has.map(tag => tag.box)
+  expect named.has(box) and named.all(id => id == box or had.any(tag => tag.box == id))
+
+  // A name that agrees with the vote is never lost.
+  expect had.all(tag => tag.name.lower_ascii() != "iris" or named.has(tag.box))
+}
+
+test "a vote on any box of a face is right, however the cousin had named its boxes" {
+  set_time_limit(2m)
+  with_server(() => {
+    (ann, bo) = (enrolled("Ann"), enrolled("Bo"))
+    scans = face.map(_ => enter_scan(ann))
+    for at, name in ["Lily", "IRIS", "Irs"] { expect draw(bo, scans[at], spot, name) == face[at] }
+    for at, name in ["Irs", "iris"] { _ = draw(ann, scans[at], (600, 220, 90, 110), name) }
+    _ = stacked(scans)
+
+    box = face[each(0..face.size)]
+    choices = ["", "Irs", "IRS", "iris", "Otto"]
+    for first in choices {
+      for second in choices {
+        for third in choices {
+          set_anns_names([first, second, third])
+          check_vote(ann, box)
+        }
+      }
+    }
   })
 }

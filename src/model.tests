@@ -11,7 +11,16 @@ pub data Scan { id: Int, by: Relative, photo: Int, layout: Layout }
 
 // `area` is in the scan's own pixels.
 pub data Drawn { id: Int, scan: Int, by: Relative, area: Area }
-pub data Said { box: Int, by: Relative, person: Person }
+pub data Said { box: Int, by: Relative, person: Person, in_capitals: Bool = false }
+
+pub fn Said.spelling(self) -> Text {
+  if @in_capitals { @person.name.upper_ascii() } else { "{@person.name}" }
+}
+
+// How the oldest of these that names the person spells them.
+fn spelling_of(person: Person, said: [Said]) -> Text? {
+  said.first_where(each => each.person == person).map(each => each.spelling())
+}
 
 // Each list is oldest first.
 pub data Model { scans: List<Scan> = [], boxes: List<Drawn> = [], said: List<Said> = [] }
@@ -55,18 +64,23 @@ fn Model.is_called(self, face: [Drawn], person: Person) -> Bool {
 
 fn Model.names(self, face: [Drawn]) -> List<NameView> {
   said = @about(face)
-  names = Person.all.filter(person => @is_called(face, person)).map(person => {
+  names = Person.all.filter_map(person => {
+    name = try spelling_of(person, said)
     givers = Relative.all.filter(by => said.any(each => each.by == by and each.person == person))
     voters = givers.filter(by => said.last_where(each => each.by == by)?.person == person)
     NameView {
-      name: person.name,
+      name,
       votes: voters.size,
       voters: voters.map(by => "{by.name}"),
       earlier: givers.filter(by => not voters.has(by)).map(by => "{by.name}"),
     }
   })
 
-  names.sorted_by(each => -each.votes)
+  names.sorted_by(each => (-each.votes, each.name[..]))
+}
+
+pub fn Model.people(self) -> List<Text> {
+  Person.all.filter_map(person => spelling_of(person, @said))
 }
 
 // The boxes of all of this face's rivals.

@@ -43,6 +43,7 @@ type Action =
   | draw(Relative, ScanNumber, Column, Person?)
   | delete(Relative, Nth)
   | vote(Relative, Nth, Person)
+  | vote_in_capitals(Relative, Nth, Person)
   | withdraw(Relative, Nth)
   | merge(ScanNumber, ScanNumber)
   | shift(ScanNumber, Slip)
@@ -128,14 +129,17 @@ fn Both.delete_box(edit self, by: Relative, box: Drawn) {
   }
 }
 
-fn Both.vote(edit self, by: Relative, box: Drawn, person: Person) {
-  vote_for(@clients[Int(by)], box.id, person.name)
+fn Both.vote(edit self, by: Relative, box: Drawn, person: Person, in_capitals: Bool = false) {
+  vote = Said { box: box.id, by, person, in_capitals }
+  vote_for(@clients[Int(by)], box.id, vote.spelling())
   face = @model.face_with(box)
-  @model.said.retain(each => {
-    each.by != by or not face.has(each.box) or (each.person == person and each.box != box.id)
-  })
-
-  @model.said.push(Said { box: box.id, by, person })
+  had = @model.said.filter(each => each.by == by and face.has(each.box))
+  @model.said.retain(each => not had.has(each))
+  for id in face {
+    if id == box.id or had.any(each => each.box == id and each.person == person) {
+      @model.said.push(Said { ..vote, box: id })
+    }
+  }
 }
 
 fn Both.withdraw(edit self, by: Relative, box: Drawn) {
@@ -213,6 +217,8 @@ fn Both.apply(edit self, action: Action) {
     :draw(by, scan, column, name) => @draw_box(by, scan, column, name)
     :delete(by, nth) => @delete_box(by, @nth_box(nth) else return)
     :vote(by, nth, person) => @vote(by, @nth_box(nth) else return, person)
+    :vote_in_capitals(by, nth, person) =>
+      @vote(by, @nth_box(nth) else return, person, in_capitals: true)
     :withdraw(by, nth) => @withdraw(by, @nth_box(nth) else return)
     :merge(a, b) => {
       for number in [a, b] { @lay(number, true_layouts[number - 1]) }
@@ -253,13 +259,14 @@ fn Both.apply(edit self, action: Action) {
 
 data Found is Json { items: List<Sighting> }
 
-// Compares the saved names, and every photo, scan and search.
+// Compares the saved names, the list of people, and every photo, scan and search.
 fn Both.compare(self) {
   saved = test_db.rows("""
     select box_id, cousin.name, tag.name from tag join cousin on cousin.id = cousin_id order by tag.id
     """)
   expect saved.map(row => row.map(value => value else "null").join(" "))
-    == @model.said.map(each => "{each.box} {each.by.name} {each.person.name}")
+    == @model.said.map(each => "{each.box} {each.by.name} {each.spelling()}")
+  expect family.people() == @model.people()
 
   reader = @clients[1]
   for photo in @model.photos() {
@@ -382,5 +389,13 @@ test "a scan goes once it's detached and the other cousin's name is withdrawn, a
 
     both.play([:delete_scan(:ann, 2, true), :draw(:bo, 2, 1, :lily), :merge(2, 3)])
     expect faces_in(1) == ["1+6: lily(bo) rose(ann) disputed", "2: walter(bo)"]
+  })
+}
+
+test "a name that's respelled on one box of a face keeps that spelling when its boxes part" {
+  with_server(() => {
+    var both = crowded_print()
+    both.play([:vote_in_capitals(:ann, 2, :rose), :shift(2, 1)])
+    expect faces_in(1) == ["1: ROSE(ann)", "2+3: ROSE(ann) lily(bo) walter(~bo) disputed", "5:"]
   })
 }
