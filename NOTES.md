@@ -52,6 +52,8 @@ None.
 - If a merge joins boxes that one cousin named differently, their latest name gets the vote. The others
   stay listed with no vote, so the face is disputed.
 - A vote replaces that cousin's other names for the face for good, even if a merge is undone later.
+- After a vote, all of that cousin's tags on the face are spelled as the vote was, and count as given
+  at that moment.
 - A name that's given while drawing a box replaces none of the cousin's others, even if the box joins
   a face that they've named. Only a vote does.
 - Two boxes around one face on the same scan are two faces, each with its own names and votes. No box

@@ -10,6 +10,7 @@ import ./catalog
 import ./geometry { Length, Rect }
 import ./names { Name }
 import ./quotas
+import ./votes { OwnTag }
 
 pub fn add_routes(edit router: http.Router<Text>) {
   router.change("POST /scans/:scan_id/boxes", draw_box)
@@ -84,21 +85,28 @@ fn add_tag(edit tx: Tx, cousin: Cousin, box_id: Int, name: Name) {
 
 data Vote is Json { name: Name }
 
-// Replaces any other name that the cousin gave the box's face. Their tags that agree stay on its
-// other boxes, in case those are parted again.
+// Replaces all of the cousin's tags on the box's face with new ones, which are spelled as the vote
+// is.
 fn vote(cousin: Cousin, edit tx: Tx, id: Int, new: Vote) {
   (photo_id, box_ids) = catalog.face_with_box(edit tx, id)
-  tx.execute("""
-    delete from {access.own_tags(cousin)}
-    where box_id = any({box_ids}) and (box_id = {id} or name_key <> {names.key(new.name)})
-    """)
+  had = take_back(edit tx, cousin, box_ids)
+  for box_id in votes.boxes_to_name(had, id, names.key(new.name)) {
+    add_tag(edit tx, cousin, box_id, new.name)
+  }
 
-  add_tag(edit tx, cousin, id, new.name)
   quotas.check_photo(edit tx, photo_id)
 }
 
 // Takes back every name that the cousin gave the box's face.
 fn withdraw_vote(cousin: Cousin, edit tx: Tx, id: Int) {
   (_, box_ids) = catalog.face_with_box(edit tx, id)
-  tx.execute("delete from {access.own_tags(cousin)} where box_id = any({box_ids})")
+  _ = take_back(edit tx, cousin, box_ids)
+}
+
+// Deletes the cousin's tags on these boxes, and returns what they were.
+fn take_back(edit tx: Tx, cousin: Cousin, box_ids: [Int]) -> List<OwnTag> {
+  tx.execute_all<OwnTag>("""
+    delete from {access.own_tags(cousin)} where box_id = any({box_ids})
+    returning box_id, name_key as key
+    """)
 }

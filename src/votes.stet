@@ -1,4 +1,4 @@
-// Counts the votes on one face.
+// Counts the votes on one face, and decides which of its boxes a new vote names.
 import sql { Row }
 
 // The name that a cousin gave a box. A later tag has a higher id. `key` is the name's, by which
@@ -139,4 +139,16 @@ fn latest_tags(tags: [Tag]) -> Map<Text, Tag> {
   }
 
   latest
+}
+
+// A name that the cousin who's voting had given one of the face's boxes.
+pub data OwnTag { box_id: Int, key: Text }
+pub OwnTag is Row
+
+// The boxes that have the cousin's name after their vote for `key` on the box `voted`, oldest
+// first. Those that agreed keep it, in case they're parted again.
+pub fn boxes_to_name(had: [OwnTag], voted: Int, key: Text) -> List<Int> {
+  var box_ids = had.filter(tag => tag.key == key).map(tag => tag.box_id)
+  box_ids.push_unique(voted)
+  box_ids.sorted()
 }
