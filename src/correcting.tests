@@ -1,5 +1,6 @@
 // A cousin corrects a name on a face that has boxes on several scans.
 import keys
+import tasks
 import server/scenarios { TestClient }
 import server/test_db
 import ./family {
@@ -90,6 +91,73 @@ test "a cousin with several names for a face keeps those that agree with the vot
 
     detach(2)
     expect faces_on(1) == [first, "2: Walter(Ann)"] and faces_on(2) == [second]
+  })
+}
+
+test "a name that's corrected on a duplicate scan outlasts that scan" {
+  with_server(() => {
+    ann = enrolled("Ann")
+    duplicates(ann, "Irs")
+    vote_for(ann, box_b, "Iris")
+    expect_face("Iris(Ann)")
+
+    detach(2)
+    expect faces_on(1) == ["1: Iris(Ann)", "2: Walter(Ann)"] and faces_on(2) == ["3: Iris(Ann)"]
+
+    expect ann.delete("/scans/2?with_boxes=true").status() == 204
+    expect faces_on(1) == ["1: Iris(Ann)", "2: Walter(Ann)"]
+    expect people() == ["Iris", "Walter"] and family.photos_of("Iris", "Walter") == [(1, false)]
+  })
+}
+
+test "a correction names no other box, and leaves another cousin's name alone" {
+  with_server(() => {
+    (ann, bo) = (enrolled("Ann"), enrolled("Bo"))
+    duplicates(ann, "Irs")
+    _ = draw(bo, enter_scan(bo), spot, "Lily")
+    _ = stacked([1, 2, 3])
+    box = each(box_a, box_b)
+    vote_for(ann, box, "Iris")
+    expect faces_in(1) == ["1+3+4: Iris(Ann) Lily(Bo) disputed", "2: Walter(Ann)"]
+
+    for scan in [2, 3] { detach(scan) }
+    expect faces_on(1) == ["1: Iris(Ann)", "2: Walter(Ann)"]
+    expect faces_on(2) == [if box == box_b { "3: Iris(Ann)" } else { "3:" }]
+    expect faces_on(3) == ["4: Lily(Bo)"]
+  })
+}
+
+test "a correction that would pass the limit on name tags is refused, and changes nothing" {
+  with_server(() => {
+    ann = enrolled("Ann")
+    duplicates(ann, "Irs")
+    run_sql("insert into cousin (name, name_key) select n, n from generate_series(1, 19998) n")
+    run_sql("""
+      insert into tag (box_id, cousin_id, name, name_key)
+      select 2, id, 'Walter', 'walter' from cousin where id > 2
+      """)
+
+    expect ann.put("/boxes/{box_b}/vote", family.name_body("Iris")).text_at("code") == "over_quota"
+    expect faces_in(1)[0] == "1+3: Irs(Ann)"
+
+    vote_for(ann, box_a, "Iris")
+    expect faces_in(1)[0] == "1+3: Iris(Ann)"
+  })
+}
+
+test "corrections that arrive at once leave each cousin's name on every box that had it" {
+  set_time_limit(2m)
+  with_server(() => {
+    (ann, bo) = (enrolled("Ann"), enrolled("Bo"))
+    duplicates(ann, "Irs")
+    vote_for(bo, box_b, "Lilly")
+    sent = [(ann, box_a, "Iris"), (ann, box_b, "Rose"), (bo, box_a, "Lily")]
+    _ = simulate(only: [], () => tasks.map_index(3, i => vote_for(sent[i].0, sent[i].1, sent[i].2)))
+
+    detach(2)
+    names = if people().has("Iris") { "Iris(Ann) Lily(Bo)" } else { "Lily(Bo) Rose(Ann)" }
+    expect faces_on(1) == ["1: {names} disputed", "2: Walter(Ann)"]
+    expect faces_on(2) == ["3: {names} disputed"]
   })
 }
 
