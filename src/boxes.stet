@@ -88,6 +88,32 @@ data Vote is Json { name: Name }
 // Replaces all of the cousin's tags on the box's face with new ones, which are spelled as the vote
 // is.
 fn vote(cousin: Cousin, edit tx: Tx, id: Int, new: Vote) {
+  // Correcting my only name for a face never leaves a box that I had named without my name.
+  claim if succeeds {
+    after take_back(_, _, _) returned taken {
+      if votes.are_one_name(taken) {
+        every tag in taken {
+          any add_tag(_, _, named, _) returned _ { named == tag.box_id }
+        }
+      }
+    }
+  }
+
+  // It only takes the caller's names, and only from this face.
+  claim before take_back(_, whose, cleared) {
+    whose.id == cousin.id
+      and any catalog.face_with_box(_, asked) returned face { asked == id and cleared == face.1 }
+  }
+
+  // It only gives the vote's name, and only to its box or one that the caller had named.
+  claim before add_tag(_, whose, named, name) {
+    whose.id == cousin.id
+      and name == new.name
+      and (named == id or any take_back(_, _, _) returned taken {
+        any tag in taken { tag.box_id == named }
+      })
+  }
+
   (photo_id, box_ids) = catalog.face_with_box(edit tx, id)
   had = take_back(edit tx, cousin, box_ids)
   for box_id in votes.boxes_to_name(had, id, names.key(new.name)) {

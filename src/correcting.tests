@@ -217,8 +217,13 @@ fn check_vote(ann: TestClient, box: Int) {
   named = has.map(tag => tag.box)
   expect named.has(box) and named.all(id => id == box or had.any(tag => tag.box == id))
 
-  // A name that agrees with the vote is never lost.
-  expect had.all(tag => tag.name.lower_ascii() != "iris" or named.has(tag.box))
+  if Set.of(had.map(tag => tag.name.lower_ascii())).size == 1 {
+    // Correcting her only name leaves no box without one.
+    expect had.all(tag => named.has(tag.box))
+  } else {
+    // Of several names, just the one that agrees with the vote is kept.
+    expect had.all(tag => named.has(tag.box) == (tag.box == box or tag.name == "iris"))
+  }
 }
 
 test "a vote on any box of a face is right, however the cousin had named its boxes" {

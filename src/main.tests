@@ -107,12 +107,14 @@ fn Model.apply(edit self, action: Action, clients: [scenarios.TestClient]) {
   match action {
     :name(by, scan, spot, person) => {
       vote_for(clients[Int(by)], box_id(scan, spot), person.name)
-      @said.retain(each => {
-        each.by != by
-          or each.spot != spot
-          or photo_of[each.scan] != photo_of[scan]
-          or (each.person == person and each.scan != scan)
-      })
+      had = @about(photo_of[scan], spot).filter(each => each.by == by)
+      is_correction = Set.of(had.map(each => each.person)).size == 1
+      @said.retain(each => not had.has(each))
+      for each in had {
+        if each.scan != scan and (is_correction or each.person == person) {
+          @said.push(Said { ..each, person })
+        }
+      }
 
       @said.push(Said { by, scan, spot, person })
     }

@@ -134,9 +134,11 @@ fn Both.vote(edit self, by: Relative, box: Drawn, person: Person, in_capitals: B
   vote_for(@clients[Int(by)], box.id, vote.spelling())
   face = @model.face_with(box)
   had = @model.said.filter(each => each.by == by and face.has(each.box))
+  is_correction = Set.of(had.map(each => each.person)).size == 1
   @model.said.retain(each => not had.has(each))
   for id in face {
-    if id == box.id or had.any(each => each.box == id and each.person == person) {
+    if id == box.id
+        or had.any(each => each.box == id and (is_correction or each.person == person)) {
       @model.said.push(Said { ..vote, box: id })
     }
   }

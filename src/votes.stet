@@ -145,9 +145,27 @@ fn latest_tags(tags: [Tag]) -> Map<Text, Tag> {
 pub data OwnTag { box_id: Int, key: Text }
 pub OwnTag is Row
 
+pub spec fn are_one_name(had: [OwnTag]) -> Bool {
+  every one in had {
+    every other in had { one.key == other.key }
+  }
+}
+
 // The boxes that have the cousin's name after their vote for `key` on the box `voted`, oldest
 // first. Those that agreed keep it, in case they're parted again.
 pub fn boxes_to_name(had: [OwnTag], voted: Int, key: Text) -> List<Int> {
+  claim result.has(voted)
+  claim every tag in had {
+    result.has(tag.box_id) or (tag.key != key and not are_one_name(had))
+  }
+
+  // No other box gains a name, and nor does one that may be around someone else.
+  claim every box_id in result {
+    box_id == voted or any tag in had {
+      tag.box_id == box_id and (tag.key == key or are_one_name(had))
+    }
+  }
+
   var box_ids = had.filter(tag => tag.key == key).map(tag => tag.box_id)
   box_ids.push_unique(voted)
   box_ids.sorted()
