@@ -22,6 +22,8 @@ None.
 14. Deleting a scan changes no other photo.
 15. Deleting a scan never takes another cousin's name. While any of its boxes has one, even
     `with_boxes=true` gets 409, `named_by_others`.
+16. Correcting my only name for a face never leaves a box that I had named without my name.
+17. A vote changes nobody else's names, and no other face's.
 
 ## Other rules
 - A server holds one family, who all see the whole catalog.
@@ -51,7 +53,12 @@ None.
   if a closer box is drawn and takes its place in the face.
 - If a merge joins boxes that one cousin named differently, their latest name gets the vote. The others
   stay listed with no vote, so the face is disputed.
-- A vote replaces that cousin's other names for the face for good, even if a merge is undone later.
+- A vote names the box that it's sent to. If the cousin had just one name for the face, it's a
+  correction: the new name takes its place on every box where they had given it, and stays there when
+  the boxes are parted. If they had several, those that differ from the vote are removed for good, even
+  if a merge is undone later. No other box gains a name.
+- A correction that's sent to a box that the cousin hadn't named adds a name tag, so it gets 409,
+  `over_quota`, on a photo that has its 20,000.
 - After a vote, all of that cousin's tags on the face are spelled as the vote was, and count as given
   at that moment.
 - A name that's given while drawing a box replaces none of the cousin's others, even if the box joins

@@ -121,6 +121,11 @@ to pass that test.
 merge joins boxes that one cousin named differently, their latest name has their vote, and the others
 list them under `earlier`. A search marks a photo if any face with either name is disputed.
 
+**A vote** names the box that it's sent to. If the cousin had just one name for the face, it corrects that
+name on every box where they had given it, so the correction lasts when the scans are parted. If they had
+several, as after a mistaken merge, those that differ from the vote are removed for good. All of their
+tags on the face then have the vote's spelling, and count as new. A name is shown as its oldest tag spells it.
+
 **Two faces are rivals** if a box of one is on the same spot as a box of the other, each has a name,
 and they have two names or more between them. A name with no vote counts, and a rival's rival isn't
 thereby a rival. Two boxes are on the same spot if, in the shared frame, they share at least two thirds
@@ -188,7 +193,7 @@ hold however the scans are placed. They say nothing of a request that panics or 
   just as before. That a whole photo's faces, votes and marks stay the same is only tested
   (src/catalog.tests).
 
-**Proved, or checked by the compiler, of the routes** (src/main.stet, src/merges.stet, src/scans.stet).
+**Proved, or checked by the compiler, of the routes** (src/main.stet, src/merges.stet, src/scans.stet, src/boxes.stet).
 These say which functions a route can use, and not what its SQL does. They cover the ways to write that
 src/access.stet has today, and wouldn't notice a new one.
 - Merging and detaching write only by the statements that place a scan. Neither can write a name
@@ -196,6 +201,10 @@ src/access.stet has today, and wouldn't notice a new one.
 - Deleting a scan takes its boxes only given `with_boxes=true`, and only after lookups have said that the
   scan is the caller's own and isn't merged. That those lookups are right, and that no other scan's boxes
   go, is only tested.
+- A vote that corrects a cousin's only name for a face gives the new name to every box that it took the old
+  one from. Any vote only takes the caller's names, from the boxes that a lookup gave as the face's. It
+  only gives the vote's name, to its own box or one that it took a name from. That the lookup is right
+  is only tested.
 - Every route but `/healthz` asks for a token, and merging and detaching ask for the organizer's role.
   Telling whose token it is is only tested.
 
@@ -212,6 +221,9 @@ src/access.stet has today, and wouldn't notice a new one.
   A plain model follows the server as boxes are drawn and deleted, and scans are merged, scaled, lined
   up, corrected, detached and deleted. After each step it's compared with the saved names, and with every
   photo, scan and search (src/regrouping.tests).
+- That a vote's saved tags are right in spelling and age, and that no other cousin's or face's change. That's
+  tried for every way of giving three boxes five choices of name, and with votes that race
+  (src/correcting.tests). Which boxes to name is proved, given the cousin's tags (src/votes.stet).
 - That a scan and its boxes go together or not at all, even in a race or a failure, and that no other
   photo changes. That another cousin's name gets the deletion a 409, and that a refusal changes nothing
   (src/deleting.tests).

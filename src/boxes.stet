@@ -116,7 +116,12 @@ fn vote(cousin: Cousin, edit tx: Tx, id: Int, new: Vote) {
 
   (photo_id, box_ids) = catalog.face_with_box(edit tx, id)
   had = take_back(edit tx, cousin, box_ids)
-  for box_id in votes.boxes_to_name(had, id, names.key(new.name)) {
+  to_name = votes.boxes_to_name(had, id, names.key(new.name))
+  for done, box_id in to_name {
+    invariant every earlier in to_name[..done] {
+      any add_tag(_, _, named, _) returned _ { named == earlier }
+    }
+
     add_tag(edit tx, cousin, box_id, new.name)
   }
 

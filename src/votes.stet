@@ -152,7 +152,8 @@ pub spec fn are_one_name(had: [OwnTag]) -> Bool {
 }
 
 // The boxes that have the cousin's name after their vote for `key` on the box `voted`, oldest
-// first. Those that agreed keep it, in case they're parted again.
+// first. If they had one name for the face, the vote corrects it wherever it was. Several names
+// suggest a mistaken merge, so then only the boxes that agreed keep one.
 pub fn boxes_to_name(had: [OwnTag], voted: Int, key: Text) -> List<Int> {
   claim result.has(voted)
   claim every tag in had {
@@ -166,7 +167,8 @@ pub fn boxes_to_name(had: [OwnTag], voted: Int, key: Text) -> List<Int> {
     }
   }
 
-  var box_ids = had.filter(tag => tag.key == key).map(tag => tag.box_id)
+  is_correction = had.all(tag => tag.key == had[0].key)
+  var box_ids = had.filter(tag => is_correction or tag.key == key).map(tag => tag.box_id)
   box_ids.push_unique(voted)
   box_ids.sorted()
 }
