@@ -1,6 +1,7 @@
 import keys
 import server/scenarios { anonymous }
 import ./family { enrolled, name_body, organizer, server_keys, with_server, with_token }
+import ./search
 
 with scenarios
 with Keys, keys.KeyChecks = server_keys()
@@ -33,6 +34,16 @@ test "another apostrophe doesn't make a cousin's name new, but leaving it out do
     _ = enrolled("D\u{2019}Arcy")
     expect organizer().post("/cousins", name_body("D'Arcy")).status() == 409
     expect organizer().post("/cousins", name_body("DArcy")).status() == 201
+  })
+}
+
+test "other double quotes, hyphens or spaces after a full stop don't make a cousin's name new" {
+  with_server(() => {
+    for (first, second) in [("A. J. Lee", "A.J. Lee")] + search.spellings {
+      _ = enrolled(first)
+      reply = organizer().post("/cousins", name_body(second))
+      expect reply.status() == 409 and reply.text_at("code") == "name_taken"
+    }
   })
 }
 

@@ -179,6 +179,69 @@ test "scans that were saved before there were scales have scale 1" {
   })
 }
 
+// Ann's two scans are merged. Boxes 1 and 3 are one face, and box 2 is Walter. Each cousin's token
+// is their name.
+const saved_duplicates: Sql = """
+  insert into cousin (name, name_key, token_hash)
+  select name, lower(name), sha256(name::bytea) from unnest(array['Ann', 'Bo', 'A. J. Lee', 'A.J. Lee']) name;
+  insert into scan (cousin_id, title, width, height) select 2, '', 1000, 800 from generate_series(1, 2);
+  update scan set photo_id = 1;
+  insert into box (scan_id, cousin_id, x, y, width, height)
+  values (1, 2, 300, 200, 100, 120), (1, 2, 600, 220, 90, 110), (2, 2, 300, 200, 100, 120);
+  insert into tag (box_id, cousin_id, name, name_key) values (2, 2, 'Walter', 'walter')
+  """
+
+fn signed_in(name: Str) -> scenarios.TestClient { family.with_token(name, name) }
+
+// Upgrades `saved_duplicates`, with these tags too. Each is a box, a cousin and a name, and has the
+// key that it had when stops, double quotes and hyphens were kept as typed.
+fn after_upgrade(tags: [(Int, Int, Text)], scene: fn()) {
+  test_db.run(
+    main.main,
+    Migrations.steps[..12],
+    autostart: false,
+    inserts: [saved_duplicates],
+    () => {
+      for (box, cousin, name) in tags {
+        family.run_sql("""
+          insert into tag (box_id, cousin_id, name, name_key)
+          values ({box}, {cousin}, {name}, {name.lower_ascii()})
+          """)
+      }
+
+      scenarios.start([])
+      scenarios.wait_for(1m, () => scenarios.anonymous().get("/healthz").end is :status(200))
+      scene()
+    },
+  )
+}
+
+test "names that were saved with different stops, quotes or hyphens are one name after the upgrade" {
+  (anns, bos) = search.spellings[each(0..search.spellings.size)]
+  after_upgrade([(1, 2, anns), (1, 3, bos)], () => search.expect_one_person(anns, bos))
+}
+
+test "two spellings that a cousin had saved are one name, which a vote corrects on both boxes" {
+  after_upgrade([(1, 2, "J. R. Smith"), (3, 2, "J.R. Smith")], () => {
+    expect faces_in(1)[0] == "1+3: J. R. Smith(Ann)"
+
+    vote_for(signed_in("Ann"), 1, "John Smith")
+    expect family.organizer().post("/scans/2/detach", "").status() == 200
+    expect family.faces_on(1) == ["1: John Smith(Ann)", "2: Walter(Ann)"]
+    expect family.faces_on(2) == ["3: John Smith(Ann)"]
+  })
+}
+
+test "cousins whose names differ in a space after a stop keep their tokens and their own votes" {
+  after_upgrade([], () => {
+    for name in ["A. J. Lee", "A.J. Lee"] { vote_for(signed_in(name), 1, "Iris") }
+    expect faces_in(1)[0] == "1+3: Iris(A. J. Lee A.J. Lee)"
+    for name in ["A. J. Lee", "A.J. Lee", "A. J.Lee", "A.J.Lee"] {
+      expect family.organizer().post("/cousins", family.name_body(name)).status() == 409
+    }
+  })
+}
+
 test "a saved scan is never scaled past the limit" {
   with_server(() => {
     _ = enter_scan(enrolled("Ann"), 5, 2000)

@@ -1,6 +1,7 @@
 import json
 import keys
 import server/scenarios { TestClient }
+import ./correcting
 import ./family {
   draw, enrolled, enter_scan, photos_of, run_sql, server_keys, stacked, vote_for, with_server,
 }
@@ -160,5 +161,52 @@ test "two boxes on one spot aren't rivals over an apostrophe, and each shows it 
     scan = row_of(ann, ["O'Brien"])
     _ = draw(bo, scan, (0, 0, 50, 50), "O\u{2019}Brien")
     expect family.faces_in(scan) == ["1: O'Brien(Ann)", "2: O\u{2019}Brien(Bo)"]
+  })
+}
+
+// Ann's and Bo's spellings of one name.
+pub const spellings: List<(Text, Text)> = [
+  ("J. R. Smith", "J.R. Smith"),
+  (`Bob "Red" Lee`, "Bob \u{201c}Red\u{201d} Lee"),
+  ("Mary-Ann", "Mary\u{2011}Ann"),
+  ("John (b. 1901-02)", "John (b.1901\u{2013}02)"),
+]
+
+// Box 1 was named by Ann and then by Bo, and box 2 is Walter.
+pub fn expect_one_person(anns: Str, bos: Str) {
+  expect family.faces_in(1) == ["1+3: {anns}(Ann Bo)", "2: Walter(Ann)"]
+  expect family.people() == [anns, "Walter"]
+  for name in [anns, bos, bos.lower_ascii().replace(". ", ".")] {
+    expect photos_of(name, "Walter") == [(1, false)]
+  }
+
+  reply =
+    family.organizer().get("/together?first={anns.percent_encode()}&second={bos.percent_encode()}")
+  expect reply.status() == 400 and reply.text_at("code") == "same_person"
+}
+
+test "a name is the same whichever double quotes, hyphens or spaces after a full stop were typed" {
+  (anns, bos) = spellings[each(0..spellings.size)]
+  with_server(() => {
+    correcting.duplicates(enrolled("Ann"), anns)
+    vote_for(enrolled("Bo"), 1, bos)
+    expect_one_person(anns, bos)
+  })
+}
+
+test "other spaces and marks still make another name" {
+  (anns, bos) = each(
+    ("Mary Ann", "MaryAnn"),
+    ("Mary-Ann", "Mary Ann"),
+    ("J. R. Smith", "J R Smith"),
+    (`Bob "Red" Lee`, "Bob 'Red' Lee"),
+    ("O'Brien", "O\u{b4}Brien"),
+  )
+
+  with_server(() => {
+    correcting.duplicates(enrolled("Ann"), anns)
+    vote_for(enrolled("Bo"), 1, bos)
+    expect family.faces_in(1)[0]
+      == "1+3: {["{anns}(Ann)", "{bos}(Bo)"].sorted().join(" ")} disputed"
   })
 }
