@@ -242,6 +242,48 @@ test "cousins whose names differ in a space after a stop keep their tokens and t
   })
 }
 
+// A box for each name of three of these characters between two letters, with the key that it had
+// when stops, double quotes and hyphens were kept as typed.
+const odd_marks: Sql = """
+  insert into scan (cousin_id, title, width, height) values (1, '', 9, 9);
+  insert into box (scan_id, cousin_id, x, y, width, height) select 1, 1, 0, 0, 1, 1 from generate_series(1, 5832);
+  with chars as (
+    select string_to_table(E'x. ,-\\u2010\\u2011\\u2012\\u2013\\u2014\\u2015\\u2212\\u0022\\u201c\\u201d\\u201e\\u201f\\u0301', null) c
+  )
+  insert into tag (id, box_id, cousin_id, name, name_key)
+  select row_number() over (), row_number() over (), 1, upper(key), regexp_replace(key, ' +', ' ')
+  from chars one, chars two, chars three, concat('x', one.c, two.c, three.c, 'x') key
+  """
+
+test "the upgrade gives each saved name the server's key, and keeps its id and its marks" {
+  test_db.run(main.main, Migrations.steps[..12], inserts: [odd_marks], () => {
+    rows = test_db.rows("select name, name_key from tag where id = box_id")
+    expect Set.of(rows.map(row => row[0] else "null")).size == 5832
+    for row in rows {
+      [name, key] = row.map(value => value else "null") else panic("it has two columns")
+      expect key == names.key(name)
+    }
+  })
+}
+
+// The newer Mary-Ann has her new key already. The D'Arcys' keys clash in two upgrades running.
+const clashing_cousins: Sql = """
+  insert into cousin (name, name_key)
+  select name, lower(name)
+  from unnest(array[E'Mary\\u2011Ann', 'Mary-Ann', 'A. D’Arcy', 'A. D''Arcy', 'A.D’Arcy', 'Bob “Red”']) name
+  """
+
+test "however saved cousins' keys clash, all of them stay, and nobody new can take their names" {
+  test_db.run(main.main, Migrations.steps[..10], inserts: [clashing_cousins], () => {
+    listed = family.organizer().get("/cousins")
+    expect listed.int_at("items.size") == 7
+    saved = List.filled_by(7, at => listed.text_at("items.{at}.name"))
+    for name in saved + ["Mary\u{2014}Ann", "A.D'Arcy", `Bob "Red"`] {
+      expect family.organizer().post("/cousins", family.name_body(name)).status() == 409
+    }
+  })
+}
+
 test "a saved scan is never scaled past the limit" {
   with_server(() => {
     _ = enter_scan(enrolled("Ann"), 5, 2000)
