@@ -24,13 +24,19 @@ None.
     `with_boxes=true` gets 409, `named_by_others`.
 16. Correcting my only name for a face never leaves a box that I had named without my name.
 17. A vote changes nobody else's names, and no other face's.
+18. A name is found, and counted as one, whichever double quotes, hyphens or spaces after a full stop
+    were typed.
 
 ## Other rules
 - A server holds one family, who all see the whole catalog.
-- A person is known only by name. Case, spacing, invisible characters and how an accent was typed don't
-  count, so two relatives with one name need something to tell them apart, as in "John (b. 1901)".
-- The apostrophes U+0027, U+2018, U+2019 and U+02BC count as one, though a name is shown as it was
-  typed. OBrien isn't O'Brien.
+- A person is known only by name. Case, invisible characters and how an accent was typed don't count, so
+  two relatives with one name need something to tell them apart, as in "John (b. 1901)".
+- Spaces don't count at either end of a name, or after a full stop (U+002E). Anywhere else a space does
+  count, though not its kind or how many there are in a row. So J. R. Smith is J.R.Smith, but Mary Ann
+  isn't MaryAnn, and J. R. Smith isn't J R Smith.
+- The apostrophes U+0027, U+2018, U+2019 and U+02BC count as one. So do the double quotes U+0022, U+201C,
+  U+201D and U+201E, and so do the hyphens and dashes U+002D and U+2010 to U+2014. A name is still shown as
+  it was typed. OBrien isn't O'Brien, Mary Ann isn't Mary-Ann, and 'Red' isn't "Red".
 - A face shows a name as its oldest tag of that name spells it, whichever box that's on. The list of
   people goes by the oldest in the catalog.
 - Case follows Unicode's default rules and not Turkish ones, so İPEK and ipek are two names.

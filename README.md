@@ -142,6 +142,9 @@ characters, titles of 200 with no NUL, and 20,000 scans for each cousin. A photo
 
 ## What to watch for
 
+- Case doesn't count in a name, and nor do spaces after a full stop, or the usual kinds of apostrophe, double
+  quote and hyphen (NOTES.md lists them). Other look-alikes, such as O´Brien and O'Brien, stay two people, so
+  check the list of people for a spelling.
 - A loose fit can leave two names for one face unmarked, as if they were two people.
 - One name on two faces is no dispute.
 - Taking back a vote clears the cousin's names from all of the face's boxes.
@@ -229,8 +232,8 @@ src/access.stet has today, and wouldn't notice a new one.
   (src/deleting.tests).
 - The counts in a merge's reply, which merges are refused, and that those change nothing.
 - That the closest boxes are combined first, how ties go, and that a face's oldest box comes first.
-- Which spellings are the same name, such as O'Brien and O’Brien, also in names that an earlier build
-  saved.
+- Which spellings are the same name, such as O'Brien and O’Brien, or J. R. Smith and J.R. Smith, also in
+  names that an earlier build saved.
 - Paging, and the lists of photos, scans, people and cousins.
 - Who may do the rest, the limits, requests that race, and merges that are cut short by a failure.
 - That no reply tells a stranger anything of the catalog, or a cousin anything of another's token.

@@ -149,5 +149,27 @@ pub Migrations is db.Schema {
           add constraint scaled_sides check (greatest(width, height) * scale <= 1000000)
         """,
     ).block_rollback(),
+    // Gives the saved keys plain double quotes and hyphens, and no space after a full stop, as
+    // `names.key` does. It goes about that as "keys_without_invisibles" does.
+    db.step(
+      "keys_with_plain_punctuation",
+      """
+        create function new_key(key text) returns text language sql as $$
+          select replace(hyphened, '. ', '.')
+          from regexp_replace(key, '[\\u201c-\\u201e]', '"', 'g') quoted,
+            regexp_replace(quoted, '[\\u2010-\\u2014]', '-', 'g') hyphened
+        $$;
+
+        with stale as (delete from tag where name_key <> new_key(name_key) returning *)
+        insert into tag (id, box_id, cousin_id, name, name_key)
+        select id, box_id, cousin_id, name, new_key(name_key) from stale;
+
+        update cousin set name_key = new_key(name_key)
+        where id in (select min(id) from cousin group by new_key(name_key))
+          and new_key(name_key) not in (select name_key from cousin);
+
+        drop function new_key
+        """,
+    ),
   ]
 }

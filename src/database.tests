@@ -95,7 +95,7 @@ test "the upgrade takes the same characters out of a key as the server does" {
     expect rows.size > 7000
     for row in rows {
       [name, key, code] = row.map(value => value else "null") else panic("it has three columns")
-      is_rewritten = names.key(name) == "{code}." or names.key(name) == "{code}'."
+      is_rewritten = ["", "'", `"`, "-"].any(mark => names.key(name) == "{code}{mark}.")
       expect key == if is_rewritten { names.key(name) } else { name }
     }
   })

@@ -20,13 +20,26 @@ pub fn tidy(name: Str) -> Text {
   unicode.split_where(name, c => c.is_space()).filter(word => not word.is_empty()).join(" ")
 }
 
-// Names have the same key if they differ only in case, spacing, invisible characters, or how an
-// accent or an apostrophe was typed. Keys are saved, so a change here needs a migration.
+// Names have the same key if they differ only in case, extra spaces, spaces after a full stop,
+// invisible characters, or how an accent or a mark was typed. Keys are saved, so a change here
+// needs a migration.
 pub fn key(name: Str) -> Text {
   folded = unicode.name_key(tidy(unicode.split_where(name, c => is_invisible(c)).join("")))
 
-  // This comes last, since folding the case of ŉ makes a curly apostrophe.
-  unicode.split_where(folded, c => c is '\u{2018}' | '\u{2019}' | '\u{2bc}').join("'")
+  // Marks come after folding, since folding the case of ŉ makes a curly apostrophe.
+  var plain = ""
+  for c in folded.chars { plain.push_char(plain_mark(c)) }
+  plain.replace(". ", ".")
+}
+
+// The keyboard's own apostrophe, double quote or hyphen, for one that a phone or a paste gave.
+fn plain_mark(c: Char) -> Char {
+  match c {
+    '\u{2018}' | '\u{2019}' | '\u{2bc}' => '\''
+    '\u{201c}'..='\u{201e}' => '"'
+    '\u{2010}'..='\u{2014}' => '-'
+    else => c
+  }
 }
 
 expect tidy("  Aunt \u{a0} Rose ") == "Aunt Rose"
