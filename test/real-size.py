@@ -94,7 +94,21 @@ def largest_photo_lined_up():
     faces = timed(ORGANIZER, "GET", f"/photos/{merged['photo_id']}")["faces"]
     assert [(len(face["boxes"]), len(face["names"])) for face in faces] == [(50, 500)] * 40
     assert len(timed(ORGANIZER, "GET", f"/scans/{scans[-1]}")["faces"]) == 40
+
+    # The organizer's names take the place of one cousin's. A vote then corrects 50 boxes, at the limit on tags.
+    run_sql(f"""
+        with gone as (
+          delete from tag where cousin_id = 2 and box_id in (select id from box where scan_id >= {scans[0]}) returning box_id
+        )
+        insert into tag (box_id, cousin_id, name, name_key) select box_id, 1, 'Irs', 'irs' from gone
+        """)
+    corrected = "𝄞. " * 33 + "”"
+    timed(ORGANIZER, "PUT", f"/boxes/{boxes[0]}/vote", {"name": corrected})
+
     timed(ORGANIZER, "POST", f"/scans/{scans[-1]}/detach")
+    faces = call(ORGANIZER, "GET", f"/scans/{scans[-1]}")["faces"]
+    own = [name["name"] for face in faces for name in face["names"] if name["voters"] == ["Organizer"]]
+    assert own == [corrected] + ["Irs"] * 39
 
 
 def faces_on_one_spot():
