@@ -196,9 +196,9 @@ hold however the scans are placed. They say nothing of a request that panics or 
   just as before. That a whole photo's faces, votes and marks stay the same is only tested
   (src/catalog.tests).
 
-**Proved, or checked by the compiler, of the routes** (src/main.stet, src/merges.stet, src/scans.stet, src/boxes.stet).
-These say which functions a route can use, and not what its SQL does. They cover the ways to write that
-src/access.stet has today, and wouldn't notice a new one.
+**Proved, or checked by the compiler, of the routes** (src/main.stet, src/merges.stet, src/scans.stet,
+src/boxes.stet). These say which functions a route can use, and not what its SQL does. They cover the ways
+to write that src/access.stet has today, and wouldn't notice a new one.
 - Merging and detaching write only by the statements that place a scan. Neither can write a name
   tag or a box. Only drawing, deleting a box or a scan, voting and withdrawing a vote can.
 - Deleting a scan takes its boxes only given `with_boxes=true`, and only after lookups have said that the
@@ -206,8 +206,11 @@ src/access.stet has today, and wouldn't notice a new one.
   go, is only tested.
 - A vote that corrects a cousin's only name for a face gives the new name to every box that it took the old
   one from. Any vote only takes the caller's names, from the boxes that a lookup gave as the face's. It
-  only gives the vote's name, to its own box or one that it took a name from. That the lookup is right
-  is only tested.
+  only gives the vote's name, to the box that it was sent to or one that it took a name from. That the
+  lookup is right is only tested.
+- Given a cousin's tags on a face and a vote's name, the boxes that are chosen for it are the vote's box,
+  those that agreed with it, and if the cousin had just one name, the rest that had it. No others are
+  (src/votes.stet). That the route gives it the right name to compare is only tested.
 - Every route but `/healthz` asks for a token, and merging and detaching ask for the organizer's role.
   Telling whose token it is is only tested.
 
@@ -224,9 +227,9 @@ src/access.stet has today, and wouldn't notice a new one.
   A plain model follows the server as boxes are drawn and deleted, and scans are merged, scaled, lined
   up, corrected, detached and deleted. After each step it's compared with the saved names, and with every
   photo, scan and search (src/regrouping.tests).
-- That a vote's saved tags are right in spelling and age, and that no other cousin's or face's change. That's
-  tried for every way of giving three boxes five choices of name, and with votes that race
-  (src/correcting.tests). Which boxes to name is proved, given the cousin's tags (src/votes.stet).
+- That the tags which a vote saves have its spelling and count as new, and that no other cousin's or face's
+  tags change. That's tried for 125 ways that a cousin may have named three boxes, and with votes that race
+  (src/correcting.tests).
 - That a scan and its boxes go together or not at all, even in a race or a failure, and that no other
   photo changes. That another cousin's name gets the deletion a 409, and that a refusal changes nothing
   (src/deleting.tests).
