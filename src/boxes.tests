@@ -42,6 +42,21 @@ test "a box has to be inside a scan" {
   })
 }
 
+test "a box that's sent again is added once for each idempotency key" {
+  with_server(() => {
+    ann = enrolled("Ann")
+    scan = enter_scan(ann)
+    body = `{"x":300,"y":200,"width":100,"height":120,"name":"Rose"}`
+    replies = ["one", "one", "another"].map(key => {
+      ann.with_header("idempotency-key", key).post("/scans/{scan}/boxes", body)
+    })
+
+    expect replies.map(reply => (reply.status(), reply.int_at("id")))
+      == [(201, 1), (201, 1), (201, 2)]
+    expect family.faces_on(scan) == ["1: Rose(Ann)", "2: Rose(Ann)"]
+  })
+}
+
 test "a photo may have 2,000 boxes" {
   with_server(() => {
     ann = enrolled("Ann")

@@ -112,6 +112,14 @@ test "with_boxes is exactly true or false, even for an empty scan" {
   })
 }
 
+test "with_boxes is checked before the scan is looked for" {
+  with_server(() => {
+    ann = enrolled("Ann")
+    expect ann.delete("/scans/99?with_boxes=maybe").status() == 400
+    expect delete_with_boxes(ann, 99).status() == 404
+  })
+}
+
 test "a merged scan has to be detached first, and the other keeps its box and its vote" {
   with_server(() => {
     (ann, bo) = (enrolled("Ann"), enrolled("Bo"))

@@ -2,8 +2,8 @@ import keys
 import tasks
 import server/scenarios { TestClient }
 import ./family {
-  area_json, draw, enrolled, enter_scan, faces_in, merge_body, merged, organizer, run_sql,
-  server_keys, stacked, vote_for, with_server,
+  area_json, at, draw, post_merge, enrolled, enter_scan, faces_in, merge_body, merged, organizer,
+  run_sql, server_keys, stacked, vote_for, with_server,
 }
 
 with scenarios
@@ -102,6 +102,34 @@ test "a merge that's refused changes nothing" {
       """)
     expect merge_status([(1, 1, 0, 0), (2, 0, 0, 0), (3, 0, 0, 0)]) == 409
     expect ann.get("/photos/1").body == before
+  })
+}
+
+test "a refusal says why by its status and its code" {
+  with_server(() => {
+    ann = enrolled("Ann")
+    for _ in 0..3 { _ = enter_scan(ann) }
+    _ = stacked([1, 2])
+    for (reply, status, code) in [
+      (post_merge([at(1, 0, 0), at(3, 0, 0)]), 409, "scan_left_out"),
+      (post_merge([at(3, 0, 0), at(3, 0, 0)]), 400, "scan_repeated"),
+      (ann.post("/scans/1/boxes", area_json((901, 0, 100, 100))), 400, "outside_scan"),
+    ] {
+      expect reply.status() == status and reply.text_at("code") == code
+    }
+  })
+}
+
+test "a merge may list 50 scans, and no more" {
+  with_server(() => {
+    ann = enrolled("Ann")
+    layout = List.filled_by(51, _ => at(enter_scan(ann), 0, 0))
+    refusal = post_merge(layout)
+    expect refusal.status() == 400 and refusal.text_at("field") == "scans"
+    expect ann.get("/photos").json_at("items.0") == `{"id":1,"scan_ids":[1]}`
+
+    reply = post_merge(layout[..50])
+    expect reply.status() == 200 and reply.int_at("scans.size") == 50
   })
 }
 

@@ -3,8 +3,8 @@ import json
 import keys
 import server/scenarios { TestClient }
 import ./family {
-  draw, enrolled, enter_scan, faces_in, merged, organizer, photos_of, server_keys, stacked,
-  vote_for, with_server,
+  at, fits, post_merge, draw, enrolled, enter_scan, faces_in, merged, organizer, photos_of,
+  server_keys, stacked, vote_for, with_server,
 }
 
 with scenarios
@@ -104,6 +104,34 @@ test "a loose box is a rival of a tight one" {
     _ = stacked([1, 2])
     expect photos_of("Iris", "Lily") == [(1, true)]
     expect shown_at("/photos/1") == ["Iris disputed by 2", "Lily disputed by 1"]
+  })
+}
+
+test "a loose fit passes for two people, until the merge is corrected" {
+  with_server(() => {
+    for (cousin, name) in [(enrolled("Ann"), "Una"), (enrolled("Bo"), "Vera")] {
+      _ = draw(cousin, enter_scan(cousin), (300, 200, 100, 120), name)
+    }
+
+    expect fits(post_merge([at(1, 0, 0), at(2, 20, 25)])) == [(1, 0, 0, 1, 0), (2, 20, 25, 1, 0)]
+    expect photos_of("Una", "Vera") == [(1, false)]
+
+    expect fits(post_merge([at(1, 0, 0), at(2, 20, 20)])) == [(1, 0, 0, 1, 1), (2, 20, 20, 1, 1)]
+    expect photos_of("Una", "Vera").is_empty()
+  })
+}
+
+test "one name on two faces is no dispute" {
+  with_server(() => {
+    (ann, bo) = (enrolled("Ann"), enrolled("Bo"))
+    (hers, his) = (enter_scan(ann), enter_scan(bo))
+    _ = draw(ann, hers, (300, 200, 100, 120), "Rose")
+    _ = draw(ann, hers, (50, 50, 40, 40), "Walter")
+    _ = draw(bo, his, (600, 220, 90, 110), "Rose")
+    photo = stacked([hers, his])
+    expect faces_in(photo) == ["1: Rose(Ann)", "2: Walter(Ann)", "3: Rose(Bo)"]
+    expect photos_of("Rose", "Walter") == [(photo, false)]
+    expect found_by("Rose", "Walter") == ["Rose", "Walter", "Rose"]
   })
 }
 

@@ -210,3 +210,12 @@ test "other spaces and marks still make another name" {
       == "1+3: {["{anns}(Ann)", "{bos}(Bo)"].sorted().join(" ")} disputed"
   })
 }
+
+test "case doesn't follow Turkish rules, so a dotted capital I makes another name" {
+  with_server(() => {
+    (ann, bo) = (enrolled("Ann"), enrolled("Bo"))
+    box = draw(ann, enter_scan(ann), (300, 200, 100, 120), "\u{130}PEK")
+    vote_for(bo, box, "ipek")
+    expect family.faces_in(1) == ["1: ipek(Bo) \u{130}PEK(Ann) disputed"]
+  })
+}
