@@ -99,9 +99,6 @@ pub fn people() -> List<Text> {
   List.filled_by(reply.int_at("items.size"), at => reply.text_at("items.{at}.name"))
 }
 
-// A scan's id, quarter turns, x and y.
-pub type Laid = (Int, Int, Int, Int)
-
 // One scan of a merge, whose scale is left out.
 pub fn at(id: Int, x: Int, y: Int, turns: Int = 0) -> json.Writer {
   json.object().put("id", id).put("quarter_turns", turns).put("x", x).put("y", y)
@@ -115,11 +112,11 @@ pub fn lined_up(id: Int, box: Int, with_box: Int, turns: Int = 0) -> json.Writer
 
 pub fn scaled(take scan: json.Writer, scale: Int) -> json.Writer { scan.put("scale", scale) }
 
-fn layout_body(scans: [json.Writer]) -> Text {
+pub fn merge_body(scans: [json.Writer]) -> Text {
   "\{\"scans\":[{scans.map(scan => (copy scan).finish()).join(",")}]}"
 }
 
-pub fn post_merge(scans: [json.Writer]) -> Reply { organizer().post("/merges", layout_body(scans)) }
+pub fn post_merge(scans: [json.Writer]) -> Reply { organizer().post("/merges", merge_body(scans)) }
 
 // Each scan's id, x, y, boxes and combined, from the reply to a merge.
 pub fn fits(reply: Reply) -> List<(Int, Int, Int, Int, Int)> {
@@ -127,17 +124,11 @@ pub fn fits(reply: Reply) -> List<(Int, Int, Int, Int, Int)> {
     .map(fit => (fit.id, fit.x, fit.y, fit.boxes, fit.combined))
 }
 
-pub fn merge_body(scans: [Laid]) -> Text {
-  layout_body(scans.map(((id, turns, x, y)) => at(id, x, y, turns)))
-}
-
 // Returns the photo's id.
-pub fn merged(scans: [Laid]) -> Int {
-  organizer().post("/merges", merge_body(scans)).int_at("photo_id")
-}
+pub fn merged(scans: [json.Writer]) -> Int { post_merge(scans).int_at("photo_id") }
 
 // Merges scans that lie exactly on each other.
-pub fn stacked(ids: [Int]) -> Int { merged(ids.map(id => (id, 0, 0, 0))) }
+pub fn stacked(ids: [Int]) -> Int { merged(ids.map(id => at(id, 0, 0))) }
 
 // Each photo that's listed for two people, and whether it's disputed. It reads every page.
 pub fn photos_of(first: Str, second: Str, limit: Int = 25) -> List<(Int, Bool)> {

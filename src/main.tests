@@ -7,8 +7,8 @@ import server/scenarios { anonymous, kill, start }
 import server/test_db
 import server/two_worlds
 import ./family {
-  Area, area_json, draw, enrolled, enter_scan, faces_in, merged, organizer, photos_of, server_keys,
-  vote_for, with_server, with_token,
+  Area, area_json, at, draw, enrolled, enter_scan, faces_in, merged, organizer, photos_of,
+  server_keys, vote_for, with_server, with_token,
 }
 
 with scenarios
@@ -126,7 +126,7 @@ fn Model.apply(edit self, action: Action, clients: [scenarios.TestClient]) {
     }
     :merge(a, b) => {
       scans = Set.of(@scans_in(photo_of[a]) + @scans_in(photo_of[b])).keys()
-      photo = merged(scans.map(scan => (scan + 1, scan, crops[scan].0, crops[scan].1)))
+      photo = merged(scans.map(scan => at(scan + 1, crops[scan].0, crops[scan].1, turns: scan)))
       expect photo == min(photo_of[a], photo_of[b])
       for scan in scans { @photo_of[scan] = photo }
     }
@@ -193,7 +193,7 @@ fn set_up_family(name: Str) -> Customer {
   }
 
   _ = family.stacked(scans)
-  layout = [family.at(scans[0], 0, 0), family.lined_up(scans[1], roses[1], roses[0])]
+  layout = [at(scans[0], 0, 0), family.lined_up(scans[1], roses[1], roses[0])]
   expect family.post_merge(layout.map(scan => family.scaled(scan, 2))).status() == 200
   _ = first.delete("/scans/{enter_scan(first)}")
   _ = enter_scan(first)

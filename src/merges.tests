@@ -1,3 +1,4 @@
+import json
 import keys
 import tasks
 import server/scenarios { TestClient }
@@ -16,6 +17,8 @@ fn portrait(cousin: TestClient, name: Str) -> Int {
   scan
 }
 
+fn merge_status(scans: [json.Writer]) -> Int { post_merge(scans).status() }
+
 test "a sideways crop's names join the whole print's, and its boxes keep their pixels" {
   with_server(() => {
     (ann, bo) = (enrolled("Ann"), enrolled("Bo"))
@@ -25,15 +28,15 @@ test "a sideways crop's names join the whole print's, and its boxes keep their p
     _ = draw(bo, crop, (102, 395, 120, 100), "Lily")
     _ = draw(bo, crop, (120, 110, 110, 90), "Walter")
 
-    photo = merged([(whole, 0, 0, 0), (crop, 1, 200, 100)])
+    photo = merged([at(whole, 0, 0), at(crop, 200, 100, turns: 1)])
     expect faces_in(photo) == ["1+3: Lily(Bo) Rose(Ann) disputed", "2+4: Walter(Ann Bo)"]
     expect bo.get("/photos/{photo}").json_at("faces.0.boxes.1.rect")
       == area_json((102, 395, 120, 100))
     expect bo.get("/photos/{crop}").status() == 404
 
     // The wrong turn parts the faces, and the right one joins them again.
-    expect faces_in(merged([(whole, 0, 0, 0), (crop, 2, 200, 100)])).size == 4
-    expect faces_in(merged([(whole, 0, -7, -9), (crop, 1, 193, 91)])).size == 2
+    expect faces_in(merged([at(whole, 0, 0), at(crop, 200, 100, turns: 2)])).size == 4
+    expect faces_in(merged([at(whole, -7, -9), at(crop, 193, 91, turns: 1)])).size == 2
   })
 }
 
@@ -42,7 +45,7 @@ test "a merge's reply says how well each scan fits, in the request's order" {
     ann = enrolled("Ann")
     scans = [portrait(ann, "Rose"), portrait(ann, "Rose"), enter_scan(ann)]
     _ = draw(ann, scans[0], (500, 100, 50, 50))
-    expect organizer().post("/merges", merge_body([(3, 0, 7, 8), (1, 0, 0, 0), (2, 0, -1, 2)])).body
+    expect post_merge([at(3, 7, 8), at(1, 0, 0), at(2, -1, 2)]).body
       == `{"photo_id":1,"scans":[{"id":3,"x":7,"y":8,"boxes":0,"combined":0},`
         + `{"id":1,"x":0,"y":0,"boxes":2,"combined":1},{"id":2,"x":-1,"y":2,"boxes":1,"combined":1}]}`
   })
@@ -89,18 +92,19 @@ test "a merge that's refused changes nothing" {
     _ = stacked([1, 2])
     before = ann.get("/photos/1").body
 
-    expect ann.post("/merges", merge_body([(3, 1, 0, 0)])).status() == 403
-    expect merge_status([(1, 1, 0, 0), (3, 0, 0, 0)]) == 409
-    expect merge_status([(1, 1, 0, 0), (2, 0, 0, 0), (99, 0, 0, 0)]) == 404
-    expect merge_status([(1, 1, 0, 0), (2, 0, 0, 0), (2, 0, 0, 0)]) == 400
-    expect merge_status([(3, 4, 0, 0)]) == 400 and merge_status([(3, 0, 1_000_001, 0)]) == 400
+    expect ann.post("/merges", merge_body([at(3, 0, 0, turns: 1)])).status() == 403
+    expect merge_status([at(1, 0, 0, turns: 1), at(3, 0, 0)]) == 409
+    expect merge_status([at(1, 0, 0, turns: 1), at(2, 0, 0), at(99, 0, 0)]) == 404
+    expect merge_status([at(1, 0, 0, turns: 1), at(2, 0, 0), at(2, 0, 0)]) == 400
+    expect merge_status([at(3, 0, 0, turns: 4)]) == 400
+      and merge_status([at(3, 1_000_001, 0)]) == 400
     expect merge_status([]) == 400
 
     run_sql("""
       insert into box (scan_id, cousin_id, x, y, width, height)
       select 3, 2, 0, 0, 5, 5 from generate_series(1, 1998)
       """)
-    expect merge_status([(1, 1, 0, 0), (2, 0, 0, 0), (3, 0, 0, 0)]) == 409
+    expect merge_status([at(1, 0, 0, turns: 1), at(2, 0, 0), at(3, 0, 0)]) == 409
     expect ann.get("/photos/1").body == before
   })
 }
@@ -133,15 +137,11 @@ test "a merge may list 50 scans, and no more" {
   })
 }
 
-fn merge_status(scans: [family.Laid]) -> Int {
-  organizer().post("/merges", merge_body(scans)).status()
-}
-
 test "of two merges that want the same scan at once, only one gets it" {
   with_server(() => {
     ann = enrolled("Ann")
     for _ in 0..3 { _ = enter_scan(ann) }
-    statuses = tasks.map_index(2, i => merge_status([(3, 0, 0, 0), (i + 1, 0, 0, 0)]))
+    statuses = tasks.map_index(2, i => merge_status([at(3, 0, 0), at(i + 1, 0, 0)]))
     expect statuses.has(200) and statuses.has(409)
   })
 }
@@ -159,8 +159,8 @@ test "whatever fails during a merge, it's made whole or not at all" {
   set_time_limit(5m)
   with_server(() => {
     (ann, bo) = (enrolled("Ann"), enrolled("Bo"))
-    body = merge_body([(portrait(ann, "Rose"), 0, 5, 5), (portrait(bo, "Lily"), 0, 5, 5)])
-    reply = simulate(() => organizer().post("/merges", body))
+    layout = [at(portrait(ann, "Rose"), 5, 5), at(portrait(bo, "Lily"), 5, 5)]
+    reply = simulate(() => post_merge(layout))
 
     expect scenarios.becomes_true(5m, () => ann.get("/photos/1").end is :status(200))
     if reply.end is :status(200) or ann.get("/photos/1").int_at("scans.0.x") == 5 {

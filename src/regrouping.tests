@@ -156,7 +156,8 @@ fn Both.scans_with(self, a: Int, b: Int) -> List<Scan> {
 }
 
 fn typed(scan: Scan) -> json.Writer {
-  scaled(family.at(scan.id, scan.layout.x, scan.layout.y, scan.layout.turns), scan.layout.scale)
+  Layout { x, y, turns, scale, .. } = scan.layout
+  scaled(family.at(scan.id, x, y, turns), scale)
 }
 
 // Makes the scans one photo in the model, as the server should just have done.

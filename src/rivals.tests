@@ -85,7 +85,7 @@ test "a face that a sideways crop cuts off is a rival of the whole one, until it
     _ = draw(bo, enter_scan(bo, 800, 340), (200, 0, 120, 40), "Lily")
     expect photos_of("Iris", "Lily").is_empty()
 
-    _ = merged([(1, 0, 0, 0), (2, 1, 0, 0)])
+    _ = merged([at(1, 0, 0), at(2, 0, 0, turns: 1)])
     expect photos_of("Iris", "Lily") == [(1, true)]
     expect bo.get("/photos/1").json_at("faces.1.rect") == family.area_json((300, 200, 40, 120))
     for path in ["/photos/1", "/scans/1", "/scans/2"] {

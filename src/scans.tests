@@ -1,7 +1,7 @@
 import keys
 import server/scenarios
 import ./family {
-  area_json, draw, merged, enrolled, enter_scan, run_sql, scan_body, server_keys, with_server,
+  area_json, at, draw, merged, enrolled, enter_scan, run_sql, scan_body, server_keys, with_server,
 }
 
 with scenarios
@@ -70,7 +70,7 @@ test "names are carried to a sideways crop, in its own pixels" {
     _ = draw(ann, whole, (151, 100, 50, 40), "Iris")  // One column of this is in the crop,
     _ = draw(ann, whole, (150, 300, 50, 40), "Otto")  // and none of this.
     _ = draw(bo, crop, (121, 112, 110, 90))
-    _ = merged([(whole, 0, 0, 0), (crop, 1, 200, 100)])
+    _ = merged([at(whole, 0, 0), at(crop, 200, 100, turns: 1)])
 
     shown = json.decode<ScanView>(bo.get("/scans/{crop}").body).faces
     expect shown.map(face => face.names[0].name) == ["Rose", "Walter", "Iris"]
