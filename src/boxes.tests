@@ -2,8 +2,8 @@ import keys
 import tasks
 import server/scenarios
 import ./family {
-  area_json, faces_in, name_body, vote_for, draw, enrolled, enter_scan, run_sql, server_keys,
-  with_server,
+  area_json, draw, enrolled, enter_scan, faces_in, faces_on, name_body, organizer, run_sql,
+  server_keys, stacked, vote_for, with_server,
 }
 
 with scenarios
@@ -53,7 +53,7 @@ test "a box that's sent again is added once for each idempotency key" {
 
     expect replies.map(reply => (reply.status(), reply.int_at("id")))
       == [(201, 1), (201, 1), (201, 2)]
-    expect family.faces_on(scan) == ["1: Rose(Ann)", "2: Rose(Ann)"]
+    expect faces_on(scan) == ["1: Rose(Ann)", "2: Rose(Ann)"]
   })
 }
 
@@ -122,7 +122,7 @@ test "deleting a box never takes another cousin's name with it" {
     (ann, bo) = (enrolled("Ann"), enrolled("Bo"))
     box = draw(ann, enter_scan(ann), (0, 0, 50, 50), "Rose")
     vote_for(bo, box, "Lily")
-    for other in [bo, family.organizer()] { expect other.delete("/boxes/{box}").status() == 403 }
+    for other in [bo, organizer()] { expect other.delete("/boxes/{box}").status() == 403 }
     expect ann.delete("/boxes/{box}").text_at("code") == "named_by_others"
     expect faces_in(1) == ["1: Lily(Bo) Rose(Ann) disputed"]
 
@@ -161,7 +161,7 @@ test "a cousin who votes on two boxes of a face at once is left with one name" {
     ann = enrolled("Ann")
     scans = [enter_scan(ann), enter_scan(ann)]
     boxes = scans.map(scan => draw(ann, scan, (0, 0, 50, 50)))
-    photo = family.stacked(scans)
+    photo = stacked(scans)
     names = ["Rose", "Lily"]
     _ = simulate(only: [], () => tasks.map_index(2, i => vote_for(ann, boxes[i], names[i])))
     expect faces_in(photo) == ["1+2: Rose(Ann)"] or faces_in(photo) == ["1+2: Lily(Ann)"]

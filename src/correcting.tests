@@ -4,8 +4,8 @@ import tasks
 import server/scenarios { TestClient }
 import server/test_db
 import ./family {
-  Area, draw, enrolled, enter_scan, faces_in, faces_on, people, server_keys, stacked, vote_for,
-  run_sql, with_server,
+  Area, detached, draw, enrolled, enter_scan, faces_in, faces_on, name_body, people, photos_of,
+  run_sql, server_keys, stacked, vote_for, with_server,
 }
 import ./names
 
@@ -34,10 +34,6 @@ fn expect_face(names: Str) {
   expect faces_on(2) == ["3: {names}", "2: Walter(Ann)"]
 }
 
-fn detach(scan: Int) {
-  expect family.organizer().post("/scans/{scan}/detach", "").status() == 200
-}
-
 test "a name is spelled as its oldest tag has it, even if that's on the newer box" {
   with_server(() => {
     (ann, bo, cy) = (enrolled("Ann"), enrolled("Bo"), enrolled("Cy"))
@@ -57,7 +53,7 @@ test "correcting capitals on one box of a face respells the name on them all" {
     expect_face("Mary McDonald(Ann)")
     expect people() == ["Mary McDonald", "Walter"]
 
-    detach(2)
+    _ = detached(2)
     expect faces_on(1) == ["1: Mary McDonald(Ann)", "2: Walter(Ann)"]
     expect faces_on(2) == ["3: Mary McDonald(Ann)"]
   })
@@ -89,7 +85,7 @@ test "a cousin with several names for a face keeps those that agree with the vot
     vote_for(ann, box, name)
     expect_face("{name}(Ann)")
 
-    detach(2)
+    _ = detached(2)
     expect faces_on(1) == [first, "2: Walter(Ann)"] and faces_on(2) == [second]
   })
 }
@@ -101,12 +97,12 @@ test "a name that's corrected on a duplicate scan outlasts that scan" {
     vote_for(ann, box_b, "Iris")
     expect_face("Iris(Ann)")
 
-    detach(2)
+    _ = detached(2)
     expect faces_on(1) == ["1: Iris(Ann)", "2: Walter(Ann)"] and faces_on(2) == ["3: Iris(Ann)"]
 
     expect ann.delete("/scans/2?with_boxes=true").status() == 204
     expect faces_on(1) == ["1: Iris(Ann)", "2: Walter(Ann)"]
-    expect people() == ["Iris", "Walter"] and family.photos_of("Iris", "Walter") == [(1, false)]
+    expect people() == ["Iris", "Walter"] and photos_of("Iris", "Walter") == [(1, false)]
   })
 }
 
@@ -120,7 +116,7 @@ test "a correction names no other box, and leaves another cousin's name alone" {
     vote_for(ann, box, "Iris")
     expect faces_in(1) == ["1+3+4: Iris(Ann) Lily(Bo) disputed", "2: Walter(Ann)"]
 
-    for scan in [2, 3] { detach(scan) }
+    for scan in [2, 3] { _ = detached(scan) }
     expect faces_on(1) == ["1: Iris(Ann)", "2: Walter(Ann)"]
     expect faces_on(2) == [if box == box_b { "3: Iris(Ann)" } else { "3:" }]
     expect faces_on(3) == ["4: Lily(Bo)"]
@@ -137,7 +133,7 @@ test "a correction that would pass the limit on name tags is refused, and change
       select 2, id, 'Walter', 'walter' from cousin where id > 2
       """)
 
-    expect ann.put("/boxes/{box_b}/vote", family.name_body("Iris")).text_at("code") == "over_quota"
+    expect ann.put("/boxes/{box_b}/vote", name_body("Iris")).text_at("code") == "over_quota"
     expect faces_in(1)[0] == "1+3: Irs(Ann)"
 
     vote_for(ann, box_a, "Iris")
@@ -154,7 +150,7 @@ test "corrections that arrive at once leave each cousin's name on every box that
     sent = [(ann, box_a, "Iris"), (ann, box_b, "Rose"), (bo, box_a, "Lily")]
     _ = simulate(only: [], () => tasks.map_index(3, i => vote_for(sent[i].0, sent[i].1, sent[i].2)))
 
-    detach(2)
+    _ = detached(2)
     names = if people().has("Iris") { "Iris(Ann) Lily(Bo)" } else { "Lily(Bo) Rose(Ann)" }
     expect faces_on(1) == ["1: {names} disputed", "2: Walter(Ann)"]
     expect faces_on(2) == ["3: {names} disputed"]

@@ -5,7 +5,8 @@ import server/db { Schema }
 import server/scenarios
 import server/test_db
 import ./family {
-  draw, enrolled, enter_scan, faces_in, server_keys, stacked, vote_for, with_server,
+  detached, draw, enrolled, enter_scan, faces_in, faces_on, name_body, organizer, photos_of,
+  run_sql, server_keys, vote_for, with_server, with_token,
 }
 import ./main
 import ./names
@@ -72,10 +73,10 @@ const old_keys: Sql = """
 
 test "names that were saved with invisible characters are found after the upgrade" {
   test_db.run(main.main, Migrations.steps[..9], inserts: [old_keys], () => {
-    expect family.photos_of("Zoë", "Uncle Walter") == [(1, false)]
+    expect photos_of("Zoë", "Uncle Walter") == [(1, false)]
     expect faces_in(1)[0] == "1: Zoe\u{ad}\u{308}(ann ann\u{200b})"
     for name in ["ann", "ann\u{200b}", "bo", "bo\u{200e}"] {
-      expect family.organizer().post("/cousins", family.name_body(name)).status() == 409
+      expect organizer().post("/cousins", name_body(name)).status() == 409
     }
   })
 }
@@ -128,13 +129,13 @@ const lookalike_cousins: Sql = """
 test "cousins whose names differ in an apostrophe stay separate voters, and get no third" {
   test_db.run(main.main, Migrations.steps[..10], inserts: [lookalike_cousins], () => {
     for id in 2..=5 {
-      token = family.organizer().post("/cousins/{id}/token", "").text_at("token")
-      vote_for(family.with_token("cousin {id}", token), 1, "Rose")
+      token = organizer().post("/cousins/{id}/token", "").text_at("token")
+      vote_for(with_token("cousin {id}", token), 1, "Rose")
     }
 
     expect faces_in(1) == ["1: Rose(D'Arcy D’Arcy O‘Neil O’Neil)"]
     for name in ["D'Arcy", "D\u{2bc}Arcy", "O'Neil", "O\u{2018}Neil", "O\u{2019}Neil"] {
-      expect family.organizer().post("/cousins", family.name_body(name)).status() == 409
+      expect organizer().post("/cousins", name_body(name)).status() == 409
     }
   })
 }
@@ -173,7 +174,7 @@ const unscaled_scans: Sql = """
 
 test "scans that were saved before there were scales have scale 1" {
   test_db.run(main.main, Migrations.steps[..11], inserts: [unscaled_scans], () => {
-    reply = family.organizer().get("/photos/1")
+    reply = organizer().get("/photos/1")
     expect reply.int_at("scans.0.scale") == 1 and reply.int_at("scans.1.scale") == 1
     expect faces_in(1) == ["1+2:"]
   })
@@ -191,7 +192,7 @@ const saved_duplicates: Sql = """
   insert into tag (box_id, cousin_id, name, name_key) values (2, 2, 'Walter', 'walter')
   """
 
-fn signed_in(name: Str) -> scenarios.TestClient { family.with_token(name, name) }
+fn signed_in(name: Str) -> scenarios.TestClient { with_token(name, name) }
 
 // Upgrades `saved_duplicates`, with these tags too. Each is a box, a cousin and a name, and has the
 // key that it had when stops, double quotes and hyphens were kept as typed.
@@ -203,7 +204,7 @@ fn after_upgrade(tags: [(Int, Int, Text)], scene: fn()) {
     inserts: [saved_duplicates],
     () => {
       for (box, cousin, name) in tags {
-        family.run_sql("""
+        run_sql("""
           insert into tag (box_id, cousin_id, name, name_key)
           values ({box}, {cousin}, {name}, {name.lower_ascii()})
           """)
@@ -226,9 +227,9 @@ test "two spellings that a cousin had saved are one name, which a vote corrects 
     expect faces_in(1)[0] == "1+3: J. R. Smith(Ann)"
 
     vote_for(signed_in("Ann"), 1, "John Smith")
-    expect family.organizer().post("/scans/2/detach", "").status() == 200
-    expect family.faces_on(1) == ["1: John Smith(Ann)", "2: Walter(Ann)"]
-    expect family.faces_on(2) == ["3: John Smith(Ann)"]
+    _ = detached(2)
+    expect faces_on(1) == ["1: John Smith(Ann)", "2: Walter(Ann)"]
+    expect faces_on(2) == ["3: John Smith(Ann)"]
   })
 }
 
@@ -237,7 +238,7 @@ test "cousins whose names differ in a space after a stop keep their tokens and t
     for name in ["A. J. Lee", "A.J. Lee"] { vote_for(signed_in(name), 1, "Iris") }
     expect faces_in(1)[0] == "1+3: Iris(A. J. Lee A.J. Lee)"
     for name in ["A. J. Lee", "A.J. Lee", "A. J.Lee", "A.J.Lee"] {
-      expect family.organizer().post("/cousins", family.name_body(name)).status() == 409
+      expect organizer().post("/cousins", name_body(name)).status() == 409
     }
   })
 }
@@ -275,11 +276,11 @@ const clashing_cousins: Sql = """
 
 test "however saved cousins' keys clash, all of them stay, and nobody new can take their names" {
   test_db.run(main.main, Migrations.steps[..10], inserts: [clashing_cousins], () => {
-    listed = family.organizer().get("/cousins")
+    listed = organizer().get("/cousins")
     expect listed.int_at("items.size") == 7
     saved = List.filled_by(7, at => listed.text_at("items.{at}.name"))
     for name in saved + ["Mary\u{2014}Ann", "A.D'Arcy", `Bob "Red"`] {
-      expect family.organizer().post("/cousins", family.name_body(name)).status() == 409
+      expect organizer().post("/cousins", name_body(name)).status() == 409
     }
   })
 }

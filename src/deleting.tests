@@ -4,8 +4,8 @@ import tasks
 import server/scenarios { Reply, TestClient }
 import server/test_db
 import ./family {
-  draw, enrolled, enter_scan, faces_in, name_body, organizer, photos_of, run_sql, server_keys,
-  stacked, vote_for, with_server,
+  area_json, at, detached, draw, enrolled, enter_scan, faces_in, name_body, organizer, photos_of,
+  post_merge, run_sql, server_keys, stacked, vote_for, with_server,
 }
 
 with scenarios
@@ -130,7 +130,7 @@ test "a merged scan has to be detached first, and the other keeps its box and it
     expect_conflict(delete_with_boxes(ann, hers), "merged")
     expect saved_rows() == rows
 
-    expect organizer().post("/scans/{hers}/detach", "").status() == 200
+    _ = detached(hers)
     expect delete_with_boxes(ann, hers).status() == 204
 
     // His photo still has the id that began as hers.
@@ -216,7 +216,7 @@ test "a box that's drawn as its scan is deleted is either refused or goes too" {
   with_server(() => {
     (ann, bo) = (enrolled("Ann"), enrolled("Bo"))
     scan = picnic(ann)
-    body = family.area_json((50, 50, 40, 40))
+    body = area_json((50, 50, 40, 40))
     replies = delete_during(ann, scan, () => bo.post("/scans/{scan}/boxes", body))
     expect replies[0].status() == 204 and replies[1].status() is 201 | 404
     expect saved_rows().is_empty()
@@ -230,8 +230,8 @@ test "if a scan is deleted and merged at once, only one of those succeeds" {
     his = picnic(bo)
     rows = saved_rows()
     hers = picnic(ann)
-    layout = [family.at(his, 5, 5), family.at(hers, 5, 5)]
-    replies = delete_during(ann, hers, () => family.post_merge(layout))
+    layout = [at(his, 5, 5), at(hers, 5, 5)]
+    replies = delete_during(ann, hers, () => post_merge(layout))
     if replies[0].status() == 204 {
       expect replies[1].status() == 404 and saved_rows() == rows
     } else {

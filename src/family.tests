@@ -130,6 +130,17 @@ pub fn merged(scans: [json.Writer]) -> Int { post_merge(scans).int_at("photo_id"
 // Merges scans that lie exactly on each other.
 pub fn stacked(ids: [Int]) -> Int { merged(ids.map(id => at(id, 0, 0))) }
 
+pub fn post_detach(caller: TestClient, scan: Int) -> Reply {
+  caller.post("/scans/{scan}/detach", "")
+}
+
+// Returns the id of the scan's new photo.
+pub fn detached(scan: Int) -> Int {
+  reply = post_detach(organizer(), scan)
+  expect reply.status() == 200
+  reply.int_at("photo_id")
+}
+
 // Each photo that's listed for two people, and whether it's disputed. It reads every page.
 pub fn photos_of(first: Str, second: Str, limit: Int = 25) -> List<(Int, Bool)> {
   query = "first={first.percent_encode()}&second={second.percent_encode()}&limit={limit}"

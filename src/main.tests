@@ -7,8 +7,9 @@ import server/scenarios { anonymous, kill, start }
 import server/test_db
 import server/two_worlds
 import ./family {
-  Area, area_json, at, draw, enrolled, enter_scan, faces_in, merged, organizer, photos_of,
-  server_keys, vote_for, with_server, with_token,
+  Area, area_json, at, draw, enrolled, enter_scan, faces_in, lined_up, merged, name_body, organizer,
+  photos_of, post_detach, post_merge, scaled, server_keys, stacked, vote_for, with_server,
+  with_token,
 }
 
 with scenarios
@@ -131,7 +132,7 @@ fn Model.apply(edit self, action: Action, clients: [scenarios.TestClient]) {
       for scan in scans { @photo_of[scan] = photo }
     }
     :detach(scan) => {
-      reply = organizer().post("/scans/{scan + 1}/detach", "")
+      reply = post_detach(organizer(), scan + 1)
       if @scans_in(photo_of[scan]).size == 1 {
         expect reply.status() == 409
       } else {
@@ -192,9 +193,9 @@ fn set_up_family(name: Str) -> Customer {
     _ = draw(first, scan, spots[1], "{name} senior")
   }
 
-  _ = family.stacked(scans)
-  layout = [at(scans[0], 0, 0), family.lined_up(scans[1], roses[1], roses[0])]
-  expect family.post_merge(layout.map(scan => family.scaled(scan, 2))).status() == 200
+  _ = stacked(scans)
+  layout = [at(scans[0], 0, 0), lined_up(scans[1], roses[1], roses[0])]
+  expect post_merge(layout.map(scan => scaled(scan, 2))).status() == 200
   _ = first.delete("/scans/{enter_scan(first)}")
   _ = enter_scan(first)
 
@@ -246,7 +247,7 @@ test "a text is either taken or refused by its field's name" (
 
       replies = [
         ("title", scan),
-        ("name", organizer().post("/cousins", family.name_body("cousin {text.size} {text}"))),
+        ("name", organizer().post("/cousins", name_body("cousin {text.size} {text}"))),
         (
           "name",
           ann.post(
@@ -254,7 +255,7 @@ test "a text is either taken or refused by its field's name" (
             "\{\"x\":0,\"y\":0,\"width\":1,\"height\":1,\"name\":{quoted}}",
           ),
         ),
-        ("name", ann.put("/boxes/1/vote", family.name_body(text))),
+        ("name", ann.put("/boxes/1/vote", name_body(text))),
         ("first", ann.get("/together?first={escaped}&second=somebody%20else")),
         ("second", ann.get("/together?first=somebody%20else&second={escaped}")),
       ]

@@ -3,8 +3,8 @@ import keys
 import tasks
 import server/scenarios { TestClient }
 import ./family {
-  area_json, at, draw, post_merge, enrolled, enter_scan, faces_in, merge_body, merged, organizer,
-  run_sql, server_keys, stacked, vote_for, with_server,
+  area_json, at, detached, draw, enrolled, enter_scan, faces_in, merge_body, merged, organizer,
+  post_detach, post_merge, run_sql, server_keys, stacked, vote_for, with_server,
 }
 
 with scenarios
@@ -77,11 +77,11 @@ test "a detached scan takes its own boxes and names with it" {
   with_server(() => {
     (ann, bo) = (enrolled("Ann"), enrolled("Bo"))
     photo = stacked([portrait(ann, "Rose"), portrait(bo, "Lily")])
-    expect ann.post("/scans/1/detach", "").status() == 403
+    expect post_detach(ann, 1).status() == 403
 
-    apart = organizer().post("/scans/1/detach", "").int_at("photo_id")
+    apart = detached(1)
     expect faces_in(apart) == ["1: Rose(Ann)"] and faces_in(photo) == ["2: Lily(Bo)"]
-    expect organizer().post("/scans/1/detach", "").text_at("code") == "not_merged"
+    expect post_detach(organizer(), 1).text_at("code") == "not_merged"
   })
 }
 

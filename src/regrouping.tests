@@ -5,8 +5,8 @@ import keys
 import server/scenarios { TestClient, kill, start }
 import server/test_db
 import ./family {
-  area_json, draw, enrolled, enter_scan, faces_in, organizer, post_merge, scaled, server_keys,
-  vote_for, with_server,
+  area_json, at, draw, enrolled, faces_in, lined_up, organizer, people, post_detach, post_merge,
+  scaled, scan_body, server_keys, vote_for, with_server,
 }
 import ./model { Drawn, Model, Person, Relative, Said, Scan, Sighting }
 import ./plain { Layout }
@@ -69,7 +69,7 @@ fn Both.scan(self, number: ScanNumber) -> Scan { @model.scan(@ids[number - 1]) }
 
 fn Both.enter(edit self, by: Relative, number: ScanNumber) {
   Layout { width, height, .. } = true_layouts[number - 1]
-  reply = @clients[Int(by)].post("/scans", family.scan_body(width, height))
+  reply = @clients[Int(by)].post("/scans", scan_body(width, height))
   (id, photo) = (reply.int_at("id"), reply.int_at("photo_id"))
   expect not @model.photos().has(photo)
   @model.scans.push(Scan { id, by, photo, layout: Layout { width, height } })
@@ -157,7 +157,7 @@ fn Both.scans_with(self, a: Int, b: Int) -> List<Scan> {
 
 fn typed(scan: Scan) -> json.Writer {
   Layout { x, y, turns, scale, .. } = scan.layout
-  scaled(family.at(scan.id, x, y, turns), scale)
+  scaled(at(scan.id, x, y, turns), scale)
 }
 
 // Makes the scans one photo in the model, as the server should just have done.
@@ -183,7 +183,7 @@ fn Both.send_merge(edit self, a: ScanNumber, b: ScanNumber) {
 fn Both.line_up(edit self, box: Drawn, with_box: Drawn) {
   Scan { id, by, photo, layout } = @model.scan(box.scan)
   earlier = @scans_with(id, with_box.scan).filter(scan => scan.id != id)
-  last = scaled(family.lined_up(id, box.id, with_box.id, layout.turns), layout.scale)
+  last = scaled(lined_up(id, box.id, with_box.id, layout.turns), layout.scale)
   reply = post_merge(earlier.map(scan => typed(scan)) + [last])
   if with_box.scan == id {
     expect reply.text_at("code") == "bad_line_up"
@@ -196,7 +196,7 @@ fn Both.line_up(edit self, box: Drawn, with_box: Drawn) {
 
 fn Both.detach(edit self, number: ScanNumber) {
   Scan { id, by, photo, layout } = @scan(number)
-  reply = organizer().post("/scans/{id}/detach", "")
+  reply = post_detach(organizer(), id)
   if @model.scans_in(photo).size == 1 {
     expect reply.status() == 409
     return
@@ -269,7 +269,7 @@ fn Both.compare(self) {
     """)
   expect saved.map(row => row.map(value => value else "null").join(" "))
     == @model.said.map(each => "{each.box} {each.by.name} {each.spelling()}")
-  expect family.people() == @model.people()
+  expect people() == @model.people()
 
   reader = @clients[1]
   for photo in @model.photos() {

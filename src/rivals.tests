@@ -3,8 +3,8 @@ import json
 import keys
 import server/scenarios { TestClient }
 import ./family {
-  at, fits, post_merge, draw, enrolled, enter_scan, faces_in, merged, organizer, photos_of,
-  server_keys, stacked, vote_for, with_server,
+  area_json, at, detached, draw, enrolled, enter_scan, faces_in, fits, merged, organizer, photos_of,
+  post_merge, server_keys, stacked, vote_for, with_server,
 }
 
 with scenarios
@@ -87,12 +87,12 @@ test "a face that a sideways crop cuts off is a rival of the whole one, until it
 
     _ = merged([at(1, 0, 0), at(2, 0, 0, turns: 1)])
     expect photos_of("Iris", "Lily") == [(1, true)]
-    expect bo.get("/photos/1").json_at("faces.1.rect") == family.area_json((300, 200, 40, 120))
+    expect bo.get("/photos/1").json_at("faces.1.rect") == area_json((300, 200, 40, 120))
     for path in ["/photos/1", "/scans/1", "/scans/2"] {
       expect shown_at(path) == ["Iris disputed by 2", "Lily disputed by 1"]
     }
 
-    apart = organizer().post("/scans/2/detach", "").int_at("photo_id")
+    apart = detached(2)
     expect shown_at("/photos/1") == ["Iris"] and shown_at("/photos/{apart}") == ["Lily"]
   })
 }

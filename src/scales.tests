@@ -3,7 +3,7 @@ import json
 import keys
 import server/scenarios { TestClient }
 import ./family {
-  Area, area_json, at, draw, enrolled, enter_scan, faces_in, fits, organizer, photos_of, post_merge,
+  Area, at, detached, draw, enrolled, enter_scan, faces_in, fits, organizer, photos_of, post_merge,
   scaled, server_keys, with_server,
 }
 import ./views { PhotoView, ScanView }
@@ -76,7 +76,7 @@ test "a scale that's left out is 1, even if the scan had another" {
 test "a detached scan loses its scale" {
   with_server(() => {
     _ = set_up_finer_scan()
-    apart = photo(organizer().post("/scans/1/detach", "").int_at("photo_id"))
+    apart = photo(detached(1))
     expect apart.scans[0].scale == 1 and area(apart.faces[0].rect) == (300, 200, 100, 120)
   })
 }

@@ -1,7 +1,8 @@
 import keys
 import server/scenarios
 import ./family {
-  area_json, at, draw, merged, enrolled, enter_scan, run_sql, scan_body, server_keys, with_server,
+  area_json, at, detached, draw, enrolled, enter_scan, merged, run_sql, scan_body, server_keys,
+  stacked, with_server,
 }
 
 with scenarios
@@ -92,11 +93,11 @@ test "a cousin can delete their own scan once it's empty and unmerged" {
     (ann, bo) = (enrolled("Ann"), enrolled("Bo"))
     scan = enter_scan(ann)
     box = draw(bo, scan, (0, 0, 5, 5))
-    _ = family.stacked([scan, enter_scan(bo)])
+    _ = stacked([scan, enter_scan(bo)])
     expect bo.delete("/scans/{scan}").status() == 403
     expect ann.delete("/scans/{scan}").text_at("code") == "merged"
 
-    expect family.organizer().post("/scans/{scan}/detach", "").status() == 200
+    _ = detached(scan)
     expect ann.delete("/scans/{scan}").text_at("code") == "has_boxes"
 
     expect bo.delete("/boxes/{box}").status() == 204

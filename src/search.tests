@@ -3,7 +3,8 @@ import keys
 import server/scenarios { TestClient }
 import ./correcting
 import ./family {
-  draw, enrolled, enter_scan, photos_of, run_sql, server_keys, stacked, vote_for, with_server,
+  draw, enrolled, enter_scan, faces_in, organizer, people, photos_of, run_sql, server_keys, stacked,
+  vote_for, with_server,
 }
 
 with scenarios
@@ -97,7 +98,7 @@ fn add_photos(count: Int, boxes: Int, cousins: Int) {
 fn pages() -> List<List<Int>> {
   var found = List<List<Int>>(), after = ""
   loop {
-    reply = family.organizer().get("/together?first=Rose&second=Lily&after={after}")
+    reply = organizer().get("/together?first=Rose&second=Lily&after={after}")
     page = json.decode<Page<Sighting>>(reply.body)
     found.push(page.items.map(item => item.photo_id))
     after = page.next else return found
@@ -136,13 +137,12 @@ test "a name that was pasted with invisible marks is the same name" {
 
 // Box 1 is named O'Brien by Ann and O’Brien by Bo, and box 2 is Walter.
 pub fn expect_one_obrien() {
-  expect family.faces_in(1) == ["1: O'Brien(Ann Bo)", "2: Walter(Ann)"]
-  expect family.organizer().get("/people").json_at("items")
-    == `[{"name":"O'Brien"},{"name":"Walter"}]`
+  expect faces_in(1) == ["1: O'Brien(Ann Bo)", "2: Walter(Ann)"]
+  expect organizer().get("/people").json_at("items") == `[{"name":"O'Brien"},{"name":"Walter"}]`
   expect photos_of("O\u{2bc}Brien", "Walter") == [(1, false)]
   expect photos_of("OBrien", "Walter").is_empty()
 
-  reply = family.organizer().get("/together?first=O%27Brien&second=O%E2%80%99Brien")
+  reply = organizer().get("/together?first=O%27Brien&second=O%E2%80%99Brien")
   expect reply.status() == 400 and reply.text_at("code") == "same_person"
 }
 
@@ -160,7 +160,7 @@ test "two boxes on one spot aren't rivals over an apostrophe, and each shows it 
     (ann, bo) = (enrolled("Ann"), enrolled("Bo"))
     scan = row_of(ann, ["O'Brien"])
     _ = draw(bo, scan, (0, 0, 50, 50), "O\u{2019}Brien")
-    expect family.faces_in(scan) == ["1: O'Brien(Ann)", "2: O\u{2019}Brien(Bo)"]
+    expect faces_in(scan) == ["1: O'Brien(Ann)", "2: O\u{2019}Brien(Bo)"]
   })
 }
 
@@ -174,14 +174,13 @@ pub const spellings: List<(Text, Text)> = [
 
 // Box 1 was named by Ann and then by Bo, and box 2 is Walter.
 pub fn expect_one_person(anns: Str, bos: Str) {
-  expect family.faces_in(1) == ["1+3: {anns}(Ann Bo)", "2: Walter(Ann)"]
-  expect family.people() == [anns, "Walter"]
+  expect faces_in(1) == ["1+3: {anns}(Ann Bo)", "2: Walter(Ann)"]
+  expect people() == [anns, "Walter"]
   for name in [anns, bos, bos.lower_ascii().replace(". ", ".")] {
     expect photos_of(name, "Walter") == [(1, false)]
   }
 
-  reply =
-    family.organizer().get("/together?first={anns.percent_encode()}&second={bos.percent_encode()}")
+  reply = organizer().get("/together?first={anns.percent_encode()}&second={bos.percent_encode()}")
   expect reply.status() == 400 and reply.text_at("code") == "same_person"
 }
 
@@ -206,8 +205,7 @@ test "other spaces and marks still make another name" {
   with_server(() => {
     correcting.duplicates(enrolled("Ann"), anns)
     vote_for(enrolled("Bo"), 1, bos)
-    expect family.faces_in(1)[0]
-      == "1+3: {["{anns}(Ann)", "{bos}(Bo)"].sorted().join(" ")} disputed"
+    expect faces_in(1)[0] == "1+3: {["{anns}(Ann)", "{bos}(Bo)"].sorted().join(" ")} disputed"
   })
 }
 
@@ -216,6 +214,6 @@ test "case doesn't follow Turkish rules, so a dotted capital I makes another nam
     (ann, bo) = (enrolled("Ann"), enrolled("Bo"))
     box = draw(ann, enter_scan(ann), (300, 200, 100, 120), "\u{130}PEK")
     vote_for(bo, box, "ipek")
-    expect family.faces_in(1) == ["1: ipek(Bo) \u{130}PEK(Ann) disputed"]
+    expect faces_in(1) == ["1: ipek(Bo) \u{130}PEK(Ann) disputed"]
   })
 }
