@@ -4,28 +4,14 @@ import tasks
 import server/scenarios { TestClient }
 import server/test_db
 import ./family {
-  Area, detached, draw, enrolled, enter_scan, faces_in, faces_on, name_body, people, photos_of,
-  run_sql, server_keys, stacked, vote_for, with_server,
+  detached, draw, enrolled, enter_scan, faces_in, faces_on, name_body, people, photos_of, run_sql,
+  server_keys, stacked, vote_for, with_server,
 }
 import ./names
+import ./picnic { box_a, box_b, rose_area, set_up_duplicates, walter_area }
 
 with scenarios
 with keys.Keys, keys.KeyChecks = server_keys()
-
-const spot: Area = (300, 200, 100, 120)
-
-// The ids of the two boxes that `duplicates` draws around one face.
-const box_a = 1
-const box_b = 3
-
-// Enters scan 1 with box A and Walter, and scan 2 with box B, and merges them as photo 1.
-pub fn duplicates(cousin: TestClient, name_of_a: Str, name_of_b: Str? = none) {
-  (first, second) = (enter_scan(cousin), enter_scan(cousin))
-  expect draw(cousin, first, spot, name_of_a) == box_a
-  _ = draw(cousin, first, (600, 220, 90, 110), "Walter")
-  expect draw(cousin, second, spot, name_of_b) == box_b
-  expect stacked([first, second]) == 1
-}
 
 // Checks the names of the face that has boxes A and B, in the photo and on both scans.
 fn expect_face(names: Str) {
@@ -37,7 +23,7 @@ fn expect_face(names: Str) {
 test "a name is spelled as its oldest tag has it, even if that's on the newer box" {
   with_server(() => {
     (ann, bo, cy) = (enrolled("Ann"), enrolled("Bo"), enrolled("Cy"))
-    duplicates(ann, "Rose")
+    set_up_duplicates(ann, "Rose")
     vote_for(bo, box_b, "MARY MCDONALD")
     vote_for(cy, box_a, "Mary McDonald")
     expect people() == ["MARY MCDONALD", "Rose", "Walter"]
@@ -48,7 +34,7 @@ test "a name is spelled as its oldest tag has it, even if that's on the newer bo
 test "correcting capitals on one box of a face respells the name on them all" {
   with_server(() => {
     ann = enrolled("Ann")
-    duplicates(ann, "mary mcdonald")
+    set_up_duplicates(ann, "mary mcdonald")
     vote_for(ann, box_b, "Mary McDonald")
     expect_face("Mary McDonald(Ann)")
     expect people() == ["Mary McDonald", "Walter"]
@@ -62,7 +48,7 @@ test "correcting capitals on one box of a face respells the name on them all" {
 test "a corrected spelling is newer than one that another cousin gave before it" {
   with_server(() => {
     (ann, bo) = (enrolled("Ann"), enrolled("Bo"))
-    duplicates(ann, "mary mcdonald")
+    set_up_duplicates(ann, "mary mcdonald")
     vote_for(bo, each(box_a, box_b), "MARY MCDONALD")
     vote_for(ann, box_b, "Mary McDonald")
     expect_face("MARY MCDONALD(Ann Bo)")
@@ -81,7 +67,7 @@ test "a cousin with several names for a face keeps those that agree with the vot
   (box, name, first, second) = cases[each(0..cases.size)]
   with_server(() => {
     ann = enrolled("Ann")
-    duplicates(ann, "Iris", "Otto")
+    set_up_duplicates(ann, "Iris", "Otto")
     vote_for(ann, box, name)
     expect_face("{name}(Ann)")
 
@@ -93,7 +79,7 @@ test "a cousin with several names for a face keeps those that agree with the vot
 test "a name that's corrected on a duplicate scan outlasts that scan" {
   with_server(() => {
     ann = enrolled("Ann")
-    duplicates(ann, "Irs")
+    set_up_duplicates(ann, "Irs")
     vote_for(ann, box_b, "Iris")
     expect_face("Iris(Ann)")
 
@@ -109,8 +95,8 @@ test "a name that's corrected on a duplicate scan outlasts that scan" {
 test "a correction names no other box, and leaves another cousin's name alone" {
   with_server(() => {
     (ann, bo) = (enrolled("Ann"), enrolled("Bo"))
-    duplicates(ann, "Irs")
-    _ = draw(bo, enter_scan(bo), spot, "Lily")
+    set_up_duplicates(ann, "Irs")
+    _ = draw(bo, enter_scan(bo), rose_area, "Lily")
     _ = stacked([1, 2, 3])
     box = each(box_a, box_b)
     vote_for(ann, box, "Iris")
@@ -126,7 +112,7 @@ test "a correction names no other box, and leaves another cousin's name alone" {
 test "a correction that would pass the limit on name tags is refused, and changes nothing" {
   with_server(() => {
     ann = enrolled("Ann")
-    duplicates(ann, "Irs")
+    set_up_duplicates(ann, "Irs")
     run_sql("insert into cousin (name, name_key) select n, n from generate_series(1, 19998) n")
     run_sql("""
       insert into tag (box_id, cousin_id, name, name_key)
@@ -145,7 +131,7 @@ test "corrections that arrive at once leave each cousin's name on every box that
   set_time_limit(2m)
   with_server(() => {
     (ann, bo) = (enrolled("Ann"), enrolled("Bo"))
-    duplicates(ann, "Irs")
+    set_up_duplicates(ann, "Irs")
     vote_for(bo, box_b, "Lilly")
     sent = [(ann, box_a, "Iris"), (ann, box_b, "Rose"), (bo, box_a, "Lily")]
     _ = simulate(only: [], () => tasks.map_index(3, i => vote_for(sent[i].0, sent[i].1, sent[i].2)))
@@ -227,8 +213,11 @@ test "a vote on any box of a face is right, however the cousin had named its box
   with_server(() => {
     (ann, bo) = (enrolled("Ann"), enrolled("Bo"))
     scans = face.map(_ => enter_scan(ann))
-    for at, name in ["Lily", "IRIS", "Irs"] { expect draw(bo, scans[at], spot, name) == face[at] }
-    for at, name in ["Irs", "iris"] { _ = draw(ann, scans[at], (600, 220, 90, 110), name) }
+    for at, name in ["Lily", "IRIS", "Irs"] {
+      expect draw(bo, scans[at], rose_area, name) == face[at]
+    }
+
+    for at, name in ["Irs", "iris"] { _ = draw(ann, scans[at], walter_area, name) }
     _ = stacked(scans)
 
     box = face[each(0..face.size)]

@@ -7,17 +7,10 @@ import ./family {
   area_json, at, detached, draw, enrolled, enter_scan, faces_in, name_body, organizer, photos_of,
   post_merge, run_sql, server_keys, stacked, vote_for, with_server,
 }
+import ./picnic { enter_picnic, rose_area }
 
 with scenarios
 with keys.Keys, keys.KeyChecks = server_keys()
-
-// Enters a scan, and draws Rose and then Walter on it. Returns the scan's id.
-fn picnic(cousin: TestClient) -> Int {
-  scan = enter_scan(cousin, 1000, 800)
-  _ = draw(cousin, scan, (300, 200, 100, 120), "Rose")
-  _ = draw(cousin, scan, (600, 220, 90, 110), "Walter")
-  scan
-}
 
 fn delete_with_boxes(cousin: TestClient, scan: Int) -> Reply {
   cousin.delete("/scans/{scan}?with_boxes=true")
@@ -38,7 +31,7 @@ fn expect_conflict(reply: Reply, code: Str) {
 test "a scan that's deleted with its boxes is in no list or search" {
   with_server(() => {
     ann = enrolled("Ann")
-    scan = picnic(ann)
+    scan = enter_picnic(ann)
     expect delete_with_boxes(ann, scan).status() == 204
 
     expect ann.get("/scans/{scan}").status() == 404 and ann.get("/photos/{scan}").status() == 404
@@ -53,7 +46,7 @@ test "a scan that's deleted with its boxes is in no list or search" {
 test "another cousin's stray box goes with the scan" {
   with_server(() => {
     (ann, bo) = (enrolled("Ann"), enrolled("Bo"))
-    scan = picnic(ann)
+    scan = enter_picnic(ann)
     stray = draw(bo, scan, (50, 50, 40, 40))
     expect ann.delete("/boxes/{stray}").status() == 403
     expect delete_with_boxes(ann, scan).status() == 204
@@ -64,9 +57,9 @@ test "another cousin's stray box goes with the scan" {
 test "deleting a scan that was entered twice leaves the first as it was" {
   with_server(() => {
     ann = enrolled("Ann")
-    first = picnic(ann)
+    first = enter_picnic(ann)
     (before, rows) = (ann.get("/photos/{first}").body, saved_rows())
-    second = picnic(ann)
+    second = enter_picnic(ann)
     expect photos_of("Rose", "Walter") == [(first, false), (second, false)]
 
     expect delete_with_boxes(ann, second).status() == 204
@@ -79,7 +72,7 @@ test "deleting a scan that was entered twice leaves the first as it was" {
 test "a deletion that's refused changes nothing" {
   with_server(() => {
     (ann, bo) = (enrolled("Ann"), enrolled("Bo"))
-    scan = picnic(ann)
+    scan = enter_picnic(ann)
     (before, rows) = (ann.get("/scans/{scan}").body, saved_rows())
     for (cousin, query, status) in [
       (ann, "", 409),
@@ -123,8 +116,8 @@ test "with_boxes is checked before the scan is looked for" {
 test "a merged scan has to be detached first, and the other keeps its box and its vote" {
   with_server(() => {
     (ann, bo) = (enrolled("Ann"), enrolled("Bo"))
-    (hers, his) = (picnic(ann), enter_scan(bo, 1000, 800))
-    lily = draw(bo, his, (300, 200, 100, 120), "Lily")
+    (hers, his) = (enter_picnic(ann), enter_scan(bo, 1000, 800))
+    lily = draw(bo, his, rose_area, "Lily")
     photo = stacked([hers, his])
     rows = saved_rows()
     expect_conflict(delete_with_boxes(ann, hers), "merged")
@@ -146,7 +139,7 @@ test "a merged scan has to be detached first, and the other keeps its box and it
 test "an empty scan is deleted either way, and a full one in one go" {
   with_server(() => {
     ann = enrolled("Ann")
-    scan = picnic(ann)
+    scan = enter_picnic(ann)
     (one, other) = (enter_scan(ann), enter_scan(ann))
     expect delete_with_boxes(ann, one).status() == 204
     expect ann.delete("/scans/{other}").status() == 204
@@ -166,7 +159,7 @@ test "an empty scan is deleted either way, and a full one in one go" {
 test "deleting a scan never takes another cousin's name with it" {
   with_server(() => {
     (ann, bo) = (enrolled("Ann"), enrolled("Bo"))
-    scan = picnic(ann)
+    scan = enter_picnic(ann)
 
     // It makes no difference who drew the box, who named it, or whether they agree with Ann.
     box = if each(true, false) { 1 } else { draw(bo, scan, (50, 50, 40, 40)) }
@@ -199,7 +192,7 @@ test "if a scan is deleted as another cousin names a box, only one of those succ
   set_time_limit(5m)
   with_server(() => {
     (ann, bo) = (enrolled("Ann"), enrolled("Bo"))
-    scan = picnic(ann)
+    scan = enter_picnic(ann)
     replies = delete_during(ann, scan, () => bo.put("/boxes/1/vote", name_body("Lily")))
     if replies[0].status() == 204 {
       expect replies[1].status() == 404 and saved_rows().is_empty()
@@ -215,7 +208,7 @@ test "a box that's drawn as its scan is deleted is either refused or goes too" {
   set_time_limit(5m)
   with_server(() => {
     (ann, bo) = (enrolled("Ann"), enrolled("Bo"))
-    scan = picnic(ann)
+    scan = enter_picnic(ann)
     body = area_json((50, 50, 40, 40))
     replies = delete_during(ann, scan, () => bo.post("/scans/{scan}/boxes", body))
     expect replies[0].status() == 204 and replies[1].status() is 201 | 404
@@ -227,9 +220,9 @@ test "if a scan is deleted and merged at once, only one of those succeeds" {
   set_time_limit(5m)
   with_server(() => {
     (ann, bo) = (enrolled("Ann"), enrolled("Bo"))
-    his = picnic(bo)
+    his = enter_picnic(bo)
     rows = saved_rows()
-    hers = picnic(ann)
+    hers = enter_picnic(ann)
     layout = [at(his, 5, 5), at(hers, 5, 5)]
     replies = delete_during(ann, hers, () => post_merge(layout))
     if replies[0].status() == 204 {
@@ -246,9 +239,9 @@ test "whatever fails during a deletion, the scan and its boxes go together or no
   set_time_limit(5m)
   with_server(() => {
     (ann, bo) = (enrolled("Ann"), enrolled("Bo"))
-    _ = picnic(bo)
+    _ = enter_picnic(bo)
     without = saved_rows()
-    scan = picnic(ann)
+    scan = enter_picnic(ann)
     _ = draw(bo, scan, (50, 50, 40, 40))
     whole = saved_rows()
 

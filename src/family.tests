@@ -7,6 +7,8 @@ import server/scenarios { Reply, TestClient, as_user }
 import server/test_db
 import ./database
 import ./main
+import ./plain { Area }
+import ./rects { area_of }
 import ./views { Fit, NameView, PhotoView, ScanView }
 
 const organizer_token: Str = "the organizer's token for tests"
@@ -44,9 +46,6 @@ pub fn run_sql(statement: sql.Statement) {
   with db.Pool = db.new_pool(), db.Db = test_db.of_scene() { _ = db.execute(statement) }
 }
 
-// A box's x, y, width and height.
-pub type Area = (Int, Int, Int, Int)
-
 fn area_object(area: Area) -> json.Writer {
   json.object().put("x", area.0).put("y", area.1).put("width", area.2).put("height", area.3)
 }
@@ -68,18 +67,30 @@ pub fn vote_for(cousin: TestClient, box: Int, name: Str) {
   expect cousin.put("/boxes/{box}/vote", name_body(name)).status() == 204
 }
 
+pub fn photo_view(id: Int) -> PhotoView {
+  json.decode<PhotoView>(organizer().get("/photos/{id}").body)
+}
+
+fn scan_view(id: Int) -> ScanView { json.decode<ScanView>(organizer().get("/scans/{id}").body) }
+
+// Where a scan shows a box, whether it's carried, and whether it's cut off.
+pub fn shown_on(scan: Int, box: Int) -> (Area, Bool, Bool)? {
+  faces = scan_view(scan).faces
+  face = try faces.first_where(each => each.box_id == box)
+  (area_of(face.rect), face.carried, face.cut_off)
+}
+
 // A line for each face: its boxes, and then each name with its voters, as in
 // "1+3: Rose(Ann Bo) Lily(Cy) disputed". A cousin who only gave a name earlier has a ~.
 pub fn faces_in(photo: Int) -> List<Text> {
-  json.decode<PhotoView>(organizer().get("/photos/{photo}").body).faces.map(face => {
+  photo_view(photo).faces.map(face => {
     face_line(face.boxes.map(box => box.id), face.names, face.disputed)
   })
 }
 
 // The same for the faces that a scan shows, each with just the box that it's shown by.
 pub fn faces_on(scan: Int) -> List<Text> {
-  json.decode<ScanView>(organizer().get("/scans/{scan}").body).faces
-    .map(face => { face_line([face.box_id], face.names, face.disputed) })
+  scan_view(scan).faces.map(face => face_line([face.box_id], face.names, face.disputed))
 }
 
 fn face_line(boxes: [Int], names: [NameView], is_disputed: Bool) -> Text {

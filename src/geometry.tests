@@ -1,4 +1,5 @@
 import ./plain
+import ./rects { area_of }
 
 const scan = Dimensions { width: 100, height: 60 }
 const near_top_left = Rect { x: 10, y: 5, width: 30, height: 20 }
@@ -34,8 +35,6 @@ type Near = Int where -6 <= it <= 6
 type Short = Int where 1 <= it <= 4
 data SmallRect { x: Near, y: Near, width: Short, height: Short }
 
-fn as_area(rect: Rect) -> plain.Area { (rect.x, rect.y, rect.width, rect.height) }
-
 test "moving a box agrees with moving its pixels" (
   laid: SmallRect,
   turns: QuarterTurns,
@@ -46,10 +45,10 @@ test "moving a box agrees with moving its pixels" (
   placement = Placement { scan: Dimensions { width, height }, quarter_turns: turns, scale, x, y }
   layout = plain.Layout { width, height, turns, scale, x, y }
   rect = Rect { x: box.x, y: box.y, width: box.width, height: box.height }
-  pixels = plain.pixels_in(as_area(rect))
+  pixels = plain.pixels_in(area_of(rect))
 
-  expect plain.pixels_in(as_area(placement.to_frame(rect))) == layout.in_frame(as_area(rect))
-  expect as_area(placement.to_scan(rect)) == layout.on_scan(pixels)
+  expect plain.pixels_in(area_of(placement.to_frame(rect))) == layout.in_frame(area_of(rect))
+  expect area_of(placement.to_scan(rect)) == layout.on_scan(pixels)
   expect placement.shows_part_of(rect) == layout.covered().has_any(pixels)
 }
 

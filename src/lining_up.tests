@@ -4,9 +4,11 @@ import keys
 import tasks
 import server/scenarios { Reply, TestClient }
 import ./family {
-  at, draw, enter_scan, faces_in, fits, lined_up, post_merge, scaled, server_keys, with_server,
+  at, draw, enter_scan, faces_in, fits, lined_up, photo_view, post_merge, scaled, server_keys,
+  shown_on, with_server,
 }
-import ./scales { area, photo, set_up_scans, shown_on }
+import ./picnic { set_up_scans }
+import ./rects { area_of }
 
 with scenarios
 with keys.Keys, keys.KeyChecks = server_keys()
@@ -31,11 +33,11 @@ test "a sideways crop is lined up at another resolution, and stays there without
     reply = post_merge([scaled(at(1, 0, 0), 4), scaled(lined_up(2, 3, 1, turns: 1), 3)])
     expect fits(reply) == [(1, 0, 0, 2, 1), (2, 699, 299, 1, 1)]
     expect faces_in(1) == ["1+3: Lily(Bo) Rose(Ann) disputed", "2: Walter(Ann)"]
-    expect area(photo(1).faces[0].rect) == (1200, 800, 400, 480)
+    expect area_of(photo_view(1).faces[0].rect) == (1200, 800, 400, 480)
     expect shown_on(2, 2) == ((193, 213, 148, 120), true, false)
 
     expect bo.delete("/boxes/3").status() == 204
-    expect photo(1).scans.map(scan => (scan.x, scan.y)) == [(0, 0), (699, 299)]
+    expect photo_view(1).scans.map(scan => (scan.x, scan.y)) == [(0, 0), (699, 299)]
   })
 }
 
@@ -54,7 +56,7 @@ test "lining up doesn't itself combine the boxes" {
     expect fits(post_merge([at(1, 0, 0), lined_up(2, 3, 1)]))
       == [(1, 0, 0, 2, 0), (2, 330, 240, 1, 0)]
     expect faces_in(1) == ["1: Rose(Ann) disputed", "2: Walter(Ann)", "3: Lily(Bo) disputed"]
-    expect photo(1).faces.map(face => face.rival_box_id) == [some(3), none, some(1)]
+    expect photo_view(1).faces.map(face => face.rival_box_id) == [some(3), none, some(1)]
   })
 }
 
@@ -71,9 +73,9 @@ test "a scan is lined up with where this merge puts another, which may be lined 
 
 // Sends a merge of scans that aren't merged yet, and expects it to leave them as they were.
 fn refused(scans: [json.Writer], status: Int) -> Reply {
-  before = [photo(1), photo(2)]
+  before = [photo_view(1), photo_view(2)]
   reply = post_merge(scans)
-  expect reply.status() == status and [photo(1), photo(2)] == before
+  expect reply.status() == status and [photo_view(1), photo_view(2)] == before
   reply
 }
 
@@ -146,9 +148,9 @@ test "a box that's deleted during a merge either lines its scan up or is missing
 
     expect replies[1].status() == 204
     if replies[0].status() == 404 {
-      expect photo(1).scans.size == 1 and photo(2).faces.is_empty()
+      expect photo_view(1).scans.size == 1 and photo_view(2).faces.is_empty()
     } else {
-      expect fits(replies[0])[1] == (2, 330, 240, 1, 0) and photo(1).scans[1].x == 330
+      expect fits(replies[0])[1] == (2, 330, 240, 1, 0) and photo_view(1).scans[1].x == 330
     }
   })
 }

@@ -7,10 +7,11 @@ import server/scenarios { anonymous, kill, start }
 import server/test_db
 import server/two_worlds
 import ./family {
-  Area, area_json, at, draw, enrolled, enter_scan, faces_in, lined_up, merged, name_body, organizer,
+  area_json, at, draw, enrolled, enter_scan, faces_in, lined_up, merged, name_body, organizer,
   photos_of, post_detach, post_merge, scaled, server_keys, stacked, vote_for, with_server,
   with_token,
 }
+import ./plain { Area }
 
 with scenarios
 with Keys, keys.KeyChecks = server_keys()

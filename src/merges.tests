@@ -6,6 +6,7 @@ import ./family {
   area_json, at, detached, draw, enrolled, enter_scan, faces_in, merge_body, merged, organizer,
   post_detach, post_merge, run_sql, server_keys, stacked, vote_for, with_server,
 }
+import ./picnic { enter_picnic }
 
 with scenarios
 with keys.Keys, keys.KeyChecks = server_keys()
@@ -22,9 +23,7 @@ fn merge_status(scans: [json.Writer]) -> Int { post_merge(scans).status() }
 test "a sideways crop's names join the whole print's, and its boxes keep their pixels" {
   with_server(() => {
     (ann, bo) = (enrolled("Ann"), enrolled("Bo"))
-    (whole, crop) = (enter_scan(ann, 1000, 800), enter_scan(bo, 400, 600))
-    _ = draw(ann, whole, (300, 200, 100, 120), "Rose")
-    _ = draw(ann, whole, (600, 220, 90, 110), "Walter")
+    (whole, crop) = (enter_picnic(ann), enter_scan(bo, 400, 600))
     _ = draw(bo, crop, (102, 395, 120, 100), "Lily")
     _ = draw(bo, crop, (120, 110, 110, 90), "Walter")
 

@@ -1,7 +1,7 @@
 // A plain model of the whole catalog, which says what each reply and each saved name should be.
 // regrouping.tests runs it beside the server.
-import ./geometry { Rect }
 import ./plain { Area, Layout, Patch, Pixels }
+import ./rects { rect_of }
 import ./views { BoxView, FaceOnScan, FaceView, Fit, NameView, PhotoView, PlacedScan, ScanView }
 
 pub type Relative = ann | bo
@@ -100,12 +100,10 @@ fn Model.is_disputed(self, face: [Drawn]) -> Bool {
   @names(face).size > 1 or not @rival_boxes(face).is_empty()
 }
 
-fn rect(area: Area) -> Rect { Rect { x: area.0, y: area.1, width: area.2, height: area.3 } }
-
 fn Model.face_view(self, face: [Drawn]) -> FaceView {
   FaceView {
-    rect: rect(plain.area_around(@pixels(face[0]))),
-    boxes: face.map(box => BoxView { id: box.id, scan_id: box.scan, rect: rect(box.area) }),
+    rect: rect_of(plain.area_around(@pixels(face[0]))),
+    boxes: face.map(box => BoxView { id: box.id, scan_id: box.scan, rect: rect_of(box.area) }),
     names: @names(face),
     disputed: @is_disputed(face),
     rival_box_id: @rival_boxes(face).map(box => box.id).min(),
@@ -128,7 +126,7 @@ pub fn Model.scan_view(self, scan: Scan) -> ScanView {
     own = face.first_where(box => box.scan == id)
     box = try (own else face.first_where(each => covered.has_any(@pixels(each))))
     FaceOnScan {
-      rect: rect(layout.on_scan(@pixels(box))),
+      rect: rect_of(layout.on_scan(@pixels(box))),
       box_id: box.id,
       carried: own is none,
       cut_off: not covered.has_all(@pixels(box)),

@@ -3,24 +3,15 @@ import json
 import keys
 import server/scenarios { TestClient }
 import ./family {
-  Area, at, detached, draw, enrolled, enter_scan, faces_in, fits, organizer, photos_of, post_merge,
-  scaled, server_keys, with_server,
+  at, detached, draw, faces_in, fits, photo_view, photos_of, post_merge, scaled, server_keys,
+  shown_on, with_server,
 }
-import ./views { PhotoView, ScanView }
-import ./geometry
+import ./picnic { set_up_scans }
+import ./rects { area_of }
+import ./views { PhotoView }
 
 with scenarios
 with keys.Keys, keys.KeyChecks = server_keys()
-
-// Ann has scan 1, with box 1 around Rose and box 2 around Walter. Returns Bo, who has scan 2.
-pub fn set_up_scans(width: Int, height: Int) -> TestClient {
-  (ann, bo) = (enrolled("Ann"), enrolled("Bo"))
-  scan = enter_scan(ann, 1000, 800)
-  _ = draw(ann, scan, (300, 200, 100, 120), "Rose")
-  _ = draw(ann, scan, (600, 220, 90, 110), "Walter")
-  _ = enter_scan(bo, width, height)
-  bo
-}
 
 // Bo's scan is twice as fine, and has boxes 3 and 4 around the same two faces.
 fn set_up_finer_scan() -> TestClient {
@@ -32,27 +23,16 @@ fn set_up_finer_scan() -> TestClient {
   bo
 }
 
-pub fn photo(id: Int) -> PhotoView { json.decode<PhotoView>(organizer().get("/photos/{id}").body) }
-
-pub fn area(rect: geometry.Rect) -> Area { (rect.x, rect.y, rect.width, rect.height) }
-
-// Where a scan shows a box, whether it's carried, and whether it's cut off.
-pub fn shown_on(scan: Int, box: Int) -> (Area, Bool, Bool)? {
-  faces = json.decode<ScanView>(organizer().get("/scans/{scan}").body).faces
-  face = try faces.first_where(each => each.box_id == box)
-  (area(face.rect), face.carried, face.cut_off)
-}
-
 test "faces meet across two resolutions, and their boxes keep their pixels" {
   with_server(() => {
     _ = set_up_finer_scan()
     expect faces_in(1) == ["1+3: Rose(Ann Bo)", "2+4: Walter(Ann Bo)"]
     expect photos_of("Rose", "Walter") == [(1, false)]
 
-    PhotoView { scans, faces, .. } = photo(1)
+    PhotoView { scans, faces, .. } = photo_view(1)
     expect scans.map(scan => scan.scale) == [2, 1]
-    expect faces.map(face => area(face.rect)) == [(600, 400, 200, 240), (1200, 440, 180, 220)]
-    expect faces.flat_map(face => face.boxes.map(box => area(box.rect)))
+    expect faces.map(face => area_of(face.rect)) == [(600, 400, 200, 240), (1200, 440, 180, 220)]
+    expect faces.flat_map(face => face.boxes.map(box => area_of(box.rect)))
       == [(300, 200, 100, 120), (600, 400, 200, 240), (600, 220, 90, 110), (1200, 440, 180, 220)]
   })
 }
@@ -69,15 +49,15 @@ test "a scale that's left out is 1, even if the scan had another" {
   with_server(() => {
     _ = set_up_finer_scan()
     expect fits(post_merge([at(1, 0, 0), at(2, 0, 0)])) == [(1, 0, 0, 2, 0), (2, 0, 0, 2, 0)]
-    expect photo(1).faces.size == 4 and photo(1).scans.map(scan => scan.scale) == [1, 1]
+    expect photo_view(1).faces.size == 4 and photo_view(1).scans.map(scan => scan.scale) == [1, 1]
   })
 }
 
 test "a detached scan loses its scale" {
   with_server(() => {
     _ = set_up_finer_scan()
-    apart = photo(detached(1))
-    expect apart.scans[0].scale == 1 and area(apart.faces[0].rect) == (300, 200, 100, 120)
+    apart = photo_view(detached(1))
+    expect apart.scans[0].scale == 1 and area_of(apart.faces[0].rect) == (300, 200, 100, 120)
   })
 }
 
@@ -94,11 +74,11 @@ test "a box reaches a scan if they share one pixel of the frame" {
 test "a bad scale is refused by its field" {
   with_server(() => {
     _ = set_up_scans(1000, 800)
-    before = [photo(1), photo(2)]
+    before = [photo_view(1), photo_view(2)]
     for scale in ["0", "1001", "1.5", "-1", "null", `"2"`] {
       reply = post_merge([at(1, 0, 0).put("scale", json.parse(scale).tree()), at(2, 0, 0)])
       expect reply.status() == 400 and reply.text_at("field") == "scans[0].scale"
-      expect [photo(1), photo(2)] == before
+      expect [photo_view(1), photo_view(2)] == before
     }
   })
 }
@@ -108,7 +88,7 @@ test "a side may be scaled to 1,000,000 and no further" {
   with_server(() => {
     _ = set_up_scans(width, height)
     expect post_merge([scaled(at(2, 0, 0), 500)]).status() == 200
-    before = [photo(1), photo(2)]
+    before = [photo_view(1), photo_view(2)]
     expect before[1].scans[0].scale == 500
 
     for reply in [
@@ -118,6 +98,6 @@ test "a side may be scaled to 1,000,000 and no further" {
       expect reply.status() == 400 and reply.text_at("code") == "too_large"
     }
 
-    expect [photo(1), photo(2)] == before
+    expect [photo_view(1), photo_view(2)] == before
   })
 }

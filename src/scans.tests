@@ -4,6 +4,7 @@ import ./family {
   area_json, at, detached, draw, enrolled, enter_scan, merged, run_sql, scan_body, server_keys,
   stacked, with_server,
 }
+import ./picnic { enter_picnic }
 
 with scenarios
 with keys.Keys, KeyChecks = server_keys()
@@ -65,9 +66,7 @@ test "a cousin may enter 20,000 scans" {
 test "names are carried to a sideways crop, in its own pixels" {
   with_server(() => {
     (ann, bo) = (enrolled("Ann"), enrolled("Bo"))
-    (whole, crop) = (enter_scan(ann, 1000, 800), enter_scan(bo, 400, 600))
-    _ = draw(ann, whole, (300, 200, 100, 120), "Rose")
-    _ = draw(ann, whole, (600, 220, 90, 110), "Walter")
+    (whole, crop) = (enter_picnic(ann), enter_scan(bo, 400, 600))
     _ = draw(ann, whole, (151, 100, 50, 40), "Iris")  // One column of this is in the crop,
     _ = draw(ann, whole, (150, 300, 50, 40), "Otto")  // and none of this.
     _ = draw(bo, crop, (121, 112, 110, 90))

@@ -1,11 +1,11 @@
 import json
 import keys
 import server/scenarios { TestClient }
-import ./correcting
 import ./family {
   draw, enrolled, enter_scan, faces_in, organizer, people, photos_of, run_sql, server_keys, stacked,
   vote_for, with_server,
 }
+import ./picnic { rose_area, set_up_duplicates }
 
 with scenarios
 with keys.Keys, keys.KeyChecks = server_keys()
@@ -187,7 +187,7 @@ pub fn expect_one_person(anns: Str, bos: Str) {
 test "a name is the same whichever double quotes, hyphens or spaces after a full stop were typed" {
   (anns, bos) = spellings[each(0..spellings.size)]
   with_server(() => {
-    correcting.duplicates(enrolled("Ann"), anns)
+    set_up_duplicates(enrolled("Ann"), anns)
     vote_for(enrolled("Bo"), 1, bos)
     expect_one_person(anns, bos)
   })
@@ -203,7 +203,7 @@ test "other spaces and marks still make another name" {
   )
 
   with_server(() => {
-    correcting.duplicates(enrolled("Ann"), anns)
+    set_up_duplicates(enrolled("Ann"), anns)
     vote_for(enrolled("Bo"), 1, bos)
     expect faces_in(1)[0] == "1+3: {["{anns}(Ann)", "{bos}(Bo)"].sorted().join(" ")} disputed"
   })
@@ -212,7 +212,7 @@ test "other spaces and marks still make another name" {
 test "case doesn't follow Turkish rules, so a dotted capital I makes another name" {
   with_server(() => {
     (ann, bo) = (enrolled("Ann"), enrolled("Bo"))
-    box = draw(ann, enter_scan(ann), (300, 200, 100, 120), "\u{130}PEK")
+    box = draw(ann, enter_scan(ann), rose_area, "\u{130}PEK")
     vote_for(bo, box, "ipek")
     expect faces_in(1) == ["1: ipek(Bo) \u{130}PEK(Ann) disputed"]
   })
