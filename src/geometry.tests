@@ -1,5 +1,5 @@
 import ./plain
-import ./rects { area_of }
+import ./rects { Short, SmallRect, area_of, rect_of }
 
 const scan = Dimensions { width: 100, height: 60 }
 const near_top_left = Rect { x: 10, y: 5, width: 30, height: 20 }
@@ -31,10 +31,6 @@ test "the largest box can be carried to the coarsest scan" {
   expect placed(0, 1000).to_scan(rect) == Rect { x: 0, y: -1, width: 1001, height: 1001 }
 }
 
-type Near = Int where -6 <= it <= 6
-type Short = Int where 1 <= it <= 4
-data SmallRect { x: Near, y: Near, width: Short, height: Short }
-
 test "moving a box agrees with moving its pixels" (
   laid: SmallRect,
   turns: QuarterTurns,
@@ -44,10 +40,10 @@ test "moving a box agrees with moving its pixels" (
   SmallRect { x, y, width, height } = laid
   placement = Placement { scan: Dimensions { width, height }, quarter_turns: turns, scale, x, y }
   layout = plain.Layout { width, height, turns, scale, x, y }
-  rect = Rect { x: box.x, y: box.y, width: box.width, height: box.height }
-  pixels = plain.pixels_in(area_of(rect))
+  rect = rect_of(box.area())
+  pixels = plain.pixels_in(box.area())
 
-  expect plain.pixels_in(area_of(placement.to_frame(rect))) == layout.in_frame(area_of(rect))
+  expect plain.pixels_in(area_of(placement.to_frame(rect))) == layout.in_frame(box.area())
   expect area_of(placement.to_scan(rect)) == layout.on_scan(pixels)
   expect placement.shows_part_of(rect) == layout.covered().has_any(pixels)
 }

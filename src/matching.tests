@@ -1,4 +1,5 @@
 import ./plain
+import ./rects { Short, SmallRect, area_of, rect_of }
 
 // A box in a row of boxes that are all 10 pixels high.
 fn mark(scan_id: Int, x: Int, width: geometry.Length = 30) -> Mark {
@@ -41,29 +42,24 @@ test "the largest boxes can be compared" {
   expect groups([Mark { scan_id: 1, rect }, Mark { scan_id: 2, rect }]) == [[0, 1]]
 }
 
-type Near = Int where -3 <= it <= 3
-type Short = Int where 1 <= it <= 5
-data SmallRect { x: Near, y: Near, width: Short, height: Short }
-
-fn SmallRect.rect(self) -> Rect { Rect { x: @x, y: @y, width: @width, height: @height } }
-
-fn SmallRect.pixels(self) -> Set<(Int, Int)> {
-  var pixels = Set<(Int, Int)>()
-  for x in @x..@x + @width {
-    for y in @y..@y + @height { pixels.add((x, y)) }
+test "the rule agrees with counting pixels" (box: SmallRect, width: Short, height: Short) {
+  (one, own) = (Mark { scan_id: 1, rect: rect_of(box.area()) }, plain.pixels_in(box.area()))
+  for area in box.areas_nearby(width, height) {
+    pixels = plain.pixels_in(area)
+    expect can_combine(one, Mark { scan_id: 2, rect: rect_of(area) })
+      == (2 * own.intersection(pixels).size >= own.union(pixels).size)
   }
-
-  pixels
 }
 
-test "the rule agrees with counting pixels" (a: SmallRect, b: SmallRect) {
-  (shared, covered) = (a.pixels().intersection(b.pixels()), a.pixels().union(b.pixels()))
-  expect can_combine(Mark { scan_id: 1, rect: a.rect() }, Mark { scan_id: 2, rect: b.rect() })
-    == (2 * shared.size >= covered.size)
-}
-
-test "the rule for the same spot agrees with counting pixels" (a: SmallRect, b: SmallRect) {
-  expect share_a_spot(a.rect(), b.rect()) == plain.on_same_spot(a.pixels(), b.pixels())
+test "the rule for the same spot agrees with counting pixels" (
+  box: SmallRect,
+  width: Short,
+  height: Short,
+) {
+  for area in box.areas_nearby(width, height) {
+    expect share_a_spot(rect_of(box.area()), rect_of(area))
+      == plain.on_same_spot(plain.pixels_in(box.area()), plain.pixels_in(area))
+  }
 }
 
 // Boxes this close together often tie, form chains, and could join either of two faces.
@@ -85,7 +81,7 @@ test "the closest boxes are combined first, as a plain search has it" (crowd: Cr
 
   patches = marks.map(each => plain.Patch {
     scan: each.scan_id,
-    pixels: plain.pixels_in((each.rect.x, each.rect.y, each.rect.width, each.rect.height)),
+    pixels: plain.pixels_in(area_of(each.rect)),
   })
 
   expect groups(marks) == plain.faces_of(patches)
