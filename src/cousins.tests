@@ -1,7 +1,7 @@
 import keys
 import server/scenarios { anonymous }
 import ./family { enrolled, name_body, organizer, server_keys, with_server, with_token }
-import ./search
+import ./lookalikes { punctuation }
 
 with scenarios
 with Keys, keys.KeyChecks = server_keys()
@@ -39,7 +39,8 @@ test "another apostrophe doesn't make a cousin's name new, but leaving it out do
 
 test "other double quotes, hyphens or spaces after a full stop don't make a cousin's name new" {
   with_server(() => {
-    for (first, second) in [("A. J. Lee", "A.J. Lee")] + search.spellings {
+    pairs = punctuation.map(spellings => (copy spellings.anns, copy spellings.bos))
+    for (first, second) in [("A. J. Lee", "A.J. Lee")] + pairs {
       _ = enrolled(first)
       reply = organizer().post("/cousins", name_body(second))
       expect reply.status() == 409 and reply.text_at("code") == "name_taken"

@@ -8,9 +8,9 @@ import ./family {
   detached, draw, enrolled, enter_scan, faces_in, faces_on, name_body, organizer, photos_of,
   run_sql, server_keys, vote_for, with_server, with_token,
 }
+import ./lookalikes { apostrophes, expect_one_person, punctuation }
 import ./main
 import ./names
-import ./search
 
 with scenarios
 with keys.Keys, keys.KeyChecks = server_keys()
@@ -102,21 +102,6 @@ test "the upgrade takes the same characters out of a key as the server does" {
   })
 }
 
-// Rows whose keys were saved with their apostrophes as typed.
-const typed_apostrophes: Sql = """
-  insert into cousin (name, name_key) values ('Ann', 'ann'), ('Bo', 'bo');
-  insert into scan (cousin_id, title, width, height) values (2, '', 9, 9);
-  insert into box (scan_id, cousin_id, x, y, width, height) values (1, 2, 0, 0, 1, 1), (1, 2, 5, 5, 1, 1);
-  insert into tag (box_id, cousin_id, name, name_key) values
-    (1, 2, 'O''Brien', 'o''brien'), (1, 3, 'O’Brien', 'o’brien'), (2, 2, 'Walter', 'walter')
-  """
-
-test "names that were saved with different apostrophes are one name after the upgrade" {
-  test_db.run(main.main, Migrations.steps[..10], inserts: [typed_apostrophes], () => {
-    search.expect_one_obrien()
-  })
-}
-
 // Two pairs of cousins whose names differ only in an apostrophe. Neither O'Neil has the straight
 // one.
 const lookalike_cousins: Sql = """
@@ -194,36 +179,36 @@ const saved_duplicates: Sql = """
 
 fn signed_in(name: Str) -> scenarios.TestClient { with_token(name, name) }
 
-// Upgrades `saved_duplicates`, with these tags too. Each is a box, a cousin and a name, and has the
-// key that it had when stops, double quotes and hyphens were kept as typed.
-fn after_upgrade(tags: [(Int, Int, Text)], scene: fn()) {
-  test_db.run(
-    main.main,
-    Migrations.steps[..12],
-    autostart: false,
-    inserts: [saved_duplicates],
-    () => {
-      for (box, cousin, name) in tags {
-        run_sql("""
-          insert into tag (box_id, cousin_id, name, name_key)
-          values ({box}, {cousin}, {name}, {name.lower_ascii()})
-          """)
-      }
+// Upgrades `saved_duplicates`, with these tags too. Each is a box, a cousin and a name, and its key
+// has its marks as they were typed.
+fn after_upgrade(steps: [db.Step], tags: [(Int, Int, Text)], scene: fn()) {
+  test_db.run(main.main, steps, autostart: false, inserts: [saved_duplicates], () => {
+    for (box, cousin, name) in tags {
+      run_sql("""
+        insert into tag (box_id, cousin_id, name, name_key)
+        values ({box}, {cousin}, {name}, {name.lower_ascii()})
+        """)
+    }
 
-      scenarios.start([])
-      scenarios.wait_for(1m, () => scenarios.anonymous().get("/healthz").end is :status(200))
-      scene()
-    },
-  )
+    scenarios.start([])
+    scenarios.wait_for(1m, () => scenarios.anonymous().get("/healthz").end is :status(200))
+    scene()
+  })
+}
+
+test "names that were saved with different apostrophes are one name after the upgrade" {
+  tags = [(1, 2, apostrophes.anns), (1, 3, apostrophes.bos)]
+  after_upgrade(Migrations.steps[..10], tags, () => expect_one_person(apostrophes))
 }
 
 test "names that were saved with different stops, quotes or hyphens are one name after the upgrade" {
-  (anns, bos) = search.spellings[each(0..search.spellings.size)]
-  after_upgrade([(1, 2, anns), (1, 3, bos)], () => search.expect_one_person(anns, bos))
+  spellings = each(punctuation)
+  tags = [(1, 2, spellings.anns), (1, 3, spellings.bos)]
+  after_upgrade(Migrations.steps[..12], tags, () => expect_one_person(spellings))
 }
 
 test "two spellings that a cousin had saved are one name, which a vote corrects on both boxes" {
-  after_upgrade([(1, 2, "J. R. Smith"), (3, 2, "J.R. Smith")], () => {
+  after_upgrade(Migrations.steps[..12], [(1, 2, "J. R. Smith"), (3, 2, "J.R. Smith")], () => {
     expect faces_in(1)[0] == "1+3: J. R. Smith(Ann)"
 
     vote_for(signed_in("Ann"), 1, "John Smith")
@@ -234,7 +219,7 @@ test "two spellings that a cousin had saved are one name, which a vote corrects 
 }
 
 test "cousins whose names differ in a space after a stop keep their tokens and their own votes" {
-  after_upgrade([], () => {
+  after_upgrade(Migrations.steps[..12], [], () => {
     for name in ["A. J. Lee", "A.J. Lee"] { vote_for(signed_in(name), 1, "Iris") }
     expect faces_in(1)[0] == "1+3: Iris(A. J. Lee A.J. Lee)"
     for name in ["A. J. Lee", "A.J. Lee", "A. J.Lee", "A.J.Lee"] {

@@ -2,10 +2,9 @@ import json
 import keys
 import server/scenarios { TestClient }
 import ./family {
-  draw, enrolled, enter_scan, faces_in, organizer, people, photos_of, run_sql, server_keys, stacked,
-  vote_for, with_server,
+  draw, enrolled, enter_scan, organizer, photos_of, run_sql, server_keys, stacked, vote_for,
+  with_server,
 }
-import ./picnic { rose_area, set_up_duplicates }
 
 with scenarios
 with keys.Keys, keys.KeyChecks = server_keys()
@@ -123,97 +122,5 @@ test "a page ends once it has read 200 photos, 2,000 boxes or 20,000 tags, and t
     add_photos(count, boxes, cousins)
     add_photos(2, 2, 2)
     expect pages() == expected
-  })
-}
-
-test "a name that was pasted with invisible marks is the same name" {
-  with_server(() => {
-    (ann, bo) = (enrolled("Ann"), enrolled("Bo"))
-    photo = row_of(ann, ["Rose", "\u{202a}Walter\u{202c}"])
-    vote_for(bo, 1, "Rose\u{200e}")
-    expect photos_of("Rose", "Walter") == [(photo, false)]
-  })
-}
-
-// Box 1 is named O'Brien by Ann and O’Brien by Bo, and box 2 is Walter.
-pub fn expect_one_obrien() {
-  expect faces_in(1) == ["1: O'Brien(Ann Bo)", "2: Walter(Ann)"]
-  expect organizer().get("/people").json_at("items") == `[{"name":"O'Brien"},{"name":"Walter"}]`
-  expect photos_of("O\u{2bc}Brien", "Walter") == [(1, false)]
-  expect photos_of("OBrien", "Walter").is_empty()
-
-  reply = organizer().get("/together?first=O%27Brien&second=O%E2%80%99Brien")
-  expect reply.status() == 400 and reply.text_at("code") == "same_person"
-}
-
-test "a name is the same name whichever apostrophe was typed" {
-  with_server(() => {
-    (ann, bo) = (enrolled("Ann"), enrolled("Bo"))
-    _ = row_of(ann, ["O'Brien", "Walter"])
-    vote_for(bo, 1, "O\u{2019}Brien")
-    expect_one_obrien()
-  })
-}
-
-test "two boxes on one spot aren't rivals over an apostrophe, and each shows it as it was typed" {
-  with_server(() => {
-    (ann, bo) = (enrolled("Ann"), enrolled("Bo"))
-    scan = row_of(ann, ["O'Brien"])
-    _ = draw(bo, scan, (0, 0, 50, 50), "O\u{2019}Brien")
-    expect faces_in(scan) == ["1: O'Brien(Ann)", "2: O\u{2019}Brien(Bo)"]
-  })
-}
-
-// Ann's and Bo's spellings of one name.
-pub const spellings: List<(Text, Text)> = [
-  ("J. R. Smith", "J.R. Smith"),
-  (`Bob "Red" Lee`, "Bob \u{201c}Red\u{201d} Lee"),
-  ("Mary-Ann", "Mary\u{2011}Ann"),
-  ("John (b. 1901-02)", "John (b.1901\u{2013}02)"),
-]
-
-// Box 1 was named by Ann and then by Bo, and box 2 is Walter.
-pub fn expect_one_person(anns: Str, bos: Str) {
-  expect faces_in(1) == ["1+3: {anns}(Ann Bo)", "2: Walter(Ann)"]
-  expect people() == [anns, "Walter"]
-  for name in [anns, bos, bos.lower_ascii().replace(". ", ".")] {
-    expect photos_of(name, "Walter") == [(1, false)]
-  }
-
-  reply = organizer().get("/together?first={anns.percent_encode()}&second={bos.percent_encode()}")
-  expect reply.status() == 400 and reply.text_at("code") == "same_person"
-}
-
-test "a name is the same whichever double quotes, hyphens or spaces after a full stop were typed" {
-  (anns, bos) = spellings[each(0..spellings.size)]
-  with_server(() => {
-    set_up_duplicates(enrolled("Ann"), anns)
-    vote_for(enrolled("Bo"), 1, bos)
-    expect_one_person(anns, bos)
-  })
-}
-
-test "other spaces and marks still make another name" {
-  (anns, bos) = each(
-    ("Mary Ann", "MaryAnn"),
-    ("Mary-Ann", "Mary Ann"),
-    ("J. R. Smith", "J R Smith"),
-    (`Bob "Red" Lee`, "Bob 'Red' Lee"),
-    ("O'Brien", "O\u{b4}Brien"),
-  )
-
-  with_server(() => {
-    set_up_duplicates(enrolled("Ann"), anns)
-    vote_for(enrolled("Bo"), 1, bos)
-    expect faces_in(1)[0] == "1+3: {["{anns}(Ann)", "{bos}(Bo)"].sorted().join(" ")} disputed"
-  })
-}
-
-test "case doesn't follow Turkish rules, so a dotted capital I makes another name" {
-  with_server(() => {
-    (ann, bo) = (enrolled("Ann"), enrolled("Bo"))
-    box = draw(ann, enter_scan(ann), rose_area, "\u{130}PEK")
-    vote_for(bo, box, "ipek")
-    expect faces_in(1) == ["1: ipek(Bo) \u{130}PEK(Ann) disputed"]
   })
 }
