@@ -4,6 +4,7 @@ part rivals
 
 import ./geometry { Rect }
 import ./matching { Mark }
+import ./spots
 import ./votes { Candidate, Tag }
 
 pub data FaceBox { id: Int, mark: Mark, tags: List<Tag> }

@@ -1,5 +1,6 @@
 // Decides which boxes of a photo are around the same face.
 import ./geometry { Rect }
+import ./spots
 
 // A box, in the photo's shared frame.
 pub data Mark { scan_id: Int, rect: Rect }
@@ -27,33 +28,6 @@ fn can_combine(a: Mark, b: Mark) -> Bool {
   a.scan_id != b.scan_id and 3 * a.rect.shared_area(b.rect) >= a.rect.area() + b.rect.area()
 }
 
-// Boxes that aren't combined may still be around one face. They're on the same spot if they share
-// at least two thirds of the smaller one's pixels, whichever scans they're on.
-pub spec fn are_on_same_spot(a: Rect, b: Rect) -> Bool {
-  3 * geometry.exact_shared_area(a, b) >= 2 * min(a.width * a.height, b.width * b.height)
-}
-
-// The harm that this rule has to prevent: a second box around a face goes unnoticed, because it's
-// on the same scan, or is cropped or tighter. Nor may it take in people who don't even touch.
-pub proof fn one_face_is_one_spot(a: Mark, b: Mark) {
-  claim if may_combine(a, b) { are_on_same_spot(a.rect, b.rect) }
-  claim if a.rect.has_pixel(b.rect.x, b.rect.y)
-      and a.rect.has_pixel(b.rect.x + b.rect.width - 1, b.rect.y + b.rect.height - 1) {
-    are_on_same_spot(a.rect, b.rect) and are_on_same_spot(b.rect, a.rect)
-  }
-
-  claim if are_on_same_spot(a.rect, b.rect) {
-    (x, y) = (max(a.rect.x, b.rect.x), max(a.rect.y, b.rect.y))
-    a.rect.has_pixel(x, y) and b.rect.has_pixel(x, y)
-  }
-}
-
-pub fn share_a_spot(a: Rect, b: Rect) -> Bool {
-  claim result == are_on_same_spot(a, b)
-
-  3 * a.shared_area(b) >= 2 * min(a.area(), b.area())
-}
-
 // The part of two boxes that they share, in millionths.
 fn closeness(a: Rect, b: Rect) -> Int {
   shared = a.shared_area(b)
@@ -72,7 +46,7 @@ pub proof fn magnifying_changes_no_pair(
   require geometry.is_magnified(a.rect, large_a, factor)
   require geometry.is_magnified(b.rect, large_b, factor)
   claim may_combine(Mark { ..a, rect: large_a }, Mark { ..b, rect: large_b }) == may_combine(a, b)
-  claim are_on_same_spot(large_a, large_b) == are_on_same_spot(a.rect, b.rect)
+  claim spots.are_on_same_spot(large_a, large_b) == spots.are_on_same_spot(a.rect, b.rect)
   claim closeness(large_a, large_b) == closeness(a.rect, b.rect)
 
   geometry.magnifying_shared_area(a.rect, b.rect, large_a, large_b, factor)

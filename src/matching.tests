@@ -51,17 +51,6 @@ test "the rule agrees with counting pixels" (box: SmallRect, width: Short, heigh
   }
 }
 
-test "the rule for the same spot agrees with counting pixels" (
-  box: SmallRect,
-  width: Short,
-  height: Short,
-) {
-  for area in box.areas_nearby(width, height) {
-    expect share_a_spot(rect_of(box.area()), rect_of(area))
-      == plain.on_same_spot(plain.pixels_in(box.area()), plain.pixels_in(area))
-  }
-}
-
 // Boxes this close together often tie, form chains, and could join either of two faces.
 type ScanId = Int where 1 <= it <= 4
 type Nudge = Int where 0 <= it <= 3

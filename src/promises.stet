@@ -4,7 +4,7 @@ import json
 import ./catalog { Photo, Saved }
 import ./faces { Face }
 import ./geometry { Placement, Rect }
-import ./matching
+import ./spots
 import ./votes
 import ./views { FaceView, NameView, PhotoView, ScanView }
 
@@ -156,7 +156,7 @@ pub proof fn one_spot_never_passes_for_two_people(
 ) {
   require photo.is_made_of(saved) and first != second
   require is_named_at(saved, photo, first, a) and is_named_at(saved, photo, second, b)
-  require matching.are_on_same_spot(a, b)
+  require spots.are_on_same_spot(a, b)
   claim faces.together(photo.faces, first, second) != :agreed
 
   some_face_has_name(saved, photo, first, a)

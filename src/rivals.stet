@@ -6,7 +6,7 @@ part of faces
 // them.
 spec fn are_rivals(a: [FaceBox], b: [FaceBox]) -> Bool {
   names_differ(a, b) and any one in a {
-    any other in b { matching.are_on_same_spot(one.mark.rect, other.mark.rect) }
+    any other in b { spots.are_on_same_spot(one.mark.rect, other.mark.rect) }
   }
 }
 
@@ -144,7 +144,7 @@ fn Face.lowest_box_id(self) -> Int {
 }
 
 fn Face.shares_a_spot_with(self, other: Face) -> Bool {
-  @boxes.any(a => other.boxes.any(b => matching.share_a_spot(a.mark.rect, b.mark.rect)))
+  @boxes.any(a => other.boxes.any(b => spots.share_a_spot(a.mark.rect, b.mark.rect)))
 }
 
 // Whether one of the face's boxes is at `rect`, and was given the name that has this key.
@@ -156,7 +156,7 @@ pub spec fn Face.is_called_at(self, key: Text, rect: Rect) -> Bool {
 
 // The harm that the rule has to prevent: a disagreement passes for two people together.
 pub proof fn one_spot_is_never_agreed(faces: [Face], first: Text, second: Text, a: Rect, b: Rect) {
-  require rivals_are_marked(faces) and first != second and matching.are_on_same_spot(a, b)
+  require rivals_are_marked(faces) and first != second and spots.are_on_same_spot(a, b)
   require any face in faces { face.is_called_at(first, a) }
   require any face in faces { face.is_called_at(second, b) }
   claim together(faces, first, second) != :agreed
