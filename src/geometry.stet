@@ -46,14 +46,14 @@ spec fn turn_pixel(x: Int, y: Int, width: Int, height: Int, turns: Int) -> (Int,
 }
 
 // Whether the square that a pixel of the scan becomes shares a pixel of the frame with `rect`.
-spec fn Placement.lands_on(self, x: Int, y: Int, rect: Rect) -> Bool {
+pub spec fn Placement.lands_on(self, x: Int, y: Int, rect: Rect) -> Bool {
   (turned_x, turned_y) = turn_pixel(x, y, @scan.width, @scan.height, @quarter_turns)
   (left, top) = (turned_x * @scale + @x, turned_y * @scale + @y)
   rect.x - @scale < left < rect.x + rect.width and rect.y - @scale < top < rect.y + rect.height
 }
 
 // The left, top, right and bottom edges in the frame of a rectangle of the scan's pixels.
-spec fn Placement.edges_of(self, rect: Rect) -> (Int, Int, Int, Int) {
+pub spec fn Placement.edges_of(self, rect: Rect) -> (Int, Int, Int, Int) {
   (right, bottom) = (rect.x + rect.width - 1, rect.y + rect.height - 1)
   first = turn_pixel(rect.x, rect.y, @scan.width, @scan.height, @quarter_turns)
   last = turn_pixel(right, bottom, @scan.width, @scan.height, @quarter_turns)
@@ -225,53 +225,6 @@ pub proof fn one_place_in_frame(placement: Placement, on_scan: Rect, a: Rect, b:
   claim a == b
 }
 
-// Whether `large` is `small` in a frame whose pixels are `factor` times as fine.
-pub spec fn is_magnified(small: Rect, large: Rect, factor: Int) -> Bool {
-  factor >= 1
-    and (large.x, large.y) == (small.x * factor, small.y * factor)
-    and (large.width, large.height) == (small.width * factor, small.height * factor)
-}
-
-// If a scan's scale and offset are multiplied, so are its boxes in the frame. Given a box that's
-// multiplied too, the scan shows it just as before.
-pub proof fn magnifying_changes_no_scan(
-  before: Placement,
-  after: Placement,
-  factor: Scale,
-  on_scan: Rect,
-  small: Rect,
-  large: Rect,
-) {
-  require after.scan == before.scan and after.quarter_turns == before.quarter_turns
-  require after.scale == before.scale * factor
-  require after.x == before.x * factor and after.y == before.y * factor
-  claim if before.puts_at(on_scan, small) and after.puts_at(on_scan, large) {
-    is_magnified(small, large, factor)
-  }
-
-  claim if is_magnified(small, large, factor) {
-    after.just_covers(on_scan, large) == before.just_covers(on_scan, small)
-  }
-
-  claim if is_magnified(small, large, factor) { after.reaches(large) == before.reaches(small) }
-
-  if is_magnified(small, large, factor) {
-    (left, top, right, bottom) = before.edges_of(on_scan)
-    prove after.edges_of(on_scan) == (left * factor, top * factor, right * factor, bottom * factor)
-    keeps_order(small.x - left, before.scale, factor)
-    keeps_order(small.y - top, before.scale, factor)
-    keeps_order(right - (small.x + small.width), before.scale, factor)
-    keeps_order(bottom - (small.y + small.height), before.scale, factor)
-
-    prove every x: Int, y: Int { after.lands_on(x, y, large) == before.lands_on(x, y, small) }
-  }
-}
-
-pub proof fn keeps_order(a: Int, b: Int, factor: Int) {
-  require factor >= 1
-  claim (a * factor < b * factor) == (a < b) and (a * factor < 0) == (a < 0)
-}
-
 // Whether all of `rect` is on a scan of this size.
 pub fn Dimensions.holds(self, rect: Rect) -> Bool {
   claim result
@@ -295,20 +248,6 @@ pub spec fn exact_shared_area(a: Rect, b: Rect) -> Int {
   columns = max(0, min(a.x + a.width, b.x + b.width) - max(a.x, b.x))
   rows = max(0, min(a.y + a.height, b.y + b.height) - max(a.y, b.y))
   columns * rows
-}
-
-pub proof fn magnifying_shared_area(a: Rect, b: Rect, large_a: Rect, large_b: Rect, factor: Int) {
-  require is_magnified(a, large_a, factor) and is_magnified(b, large_b, factor)
-  claim exact_shared_area(large_a, large_b) == exact_shared_area(a, b) * (factor * factor)
-
-  magnifying_overlap(a.x, a.x + a.width, b.x, b.x + b.width, factor)
-  magnifying_overlap(a.y, a.y + a.height, b.y, b.y + b.height, factor)
-}
-
-proof fn magnifying_overlap(start_a: Int, end_a: Int, start_b: Int, end_b: Int, factor: Int) {
-  require factor >= 1
-  claim max(0, min(end_a * factor, end_b * factor) - max(start_a * factor, start_b * factor))
-    == max(0, min(end_a, end_b) - max(start_a, start_b)) * factor
 }
 
 pub fn Rect.shared_area(self, other: Rect) -> Int {

@@ -1,6 +1,5 @@
 // Decides which boxes of a photo are around the same face.
 import ./geometry { Rect }
-import ./spots
 
 // A box, in the photo's shared frame.
 pub data Mark { scan_id: Int, rect: Rect }
@@ -29,42 +28,9 @@ fn can_combine(a: Mark, b: Mark) -> Bool {
 }
 
 // The part of two boxes that they share, in millionths.
-fn closeness(a: Rect, b: Rect) -> Int {
+pub fn closeness(a: Rect, b: Rect) -> Int {
   shared = a.shared_area(b)
   shared * 1_000_000 / (a.area() + b.area() - shared)
-}
-
-// These are all that matching and rivals ask of where two boxes are, so the frame's resolution
-// doesn't matter to them.
-pub proof fn magnifying_changes_no_pair(
-  a: Mark,
-  b: Mark,
-  large_a: Rect,
-  large_b: Rect,
-  factor: Int,
-) {
-  require geometry.is_magnified(a.rect, large_a, factor)
-  require geometry.is_magnified(b.rect, large_b, factor)
-  claim may_combine(Mark { ..a, rect: large_a }, Mark { ..b, rect: large_b }) == may_combine(a, b)
-  claim spots.are_on_same_spot(large_a, large_b) == spots.are_on_same_spot(a.rect, b.rect)
-  claim closeness(large_a, large_b) == closeness(a.rect, b.rect)
-
-  geometry.magnifying_shared_area(a.rect, b.rect, large_a, large_b, factor)
-  (shared, square) = (geometry.exact_shared_area(a.rect, b.rect), factor * factor)
-  (area_a, area_b) = (a.rect.width * a.rect.height, b.rect.width * b.rect.height)
-  prove large_a.width * large_a.height == area_a * square
-  prove large_b.width * large_b.height == area_b * square
-
-  // Every area grows by the same square, and either box may be the smaller.
-  geometry.keeps_order(3 * shared, area_a + area_b, square)
-  geometry.keeps_order(3 * shared, 2 * area_a, square)
-  geometry.keeps_order(3 * shared, 2 * area_b, square)
-  factor_cancels(shared * 1_000_000, area_a + area_b - shared, square)
-}
-
-proof fn factor_cancels(a: Int, b: Int, factor: Int) {
-  require a >= 0 and b >= 1 and factor >= 1
-  claim (a * factor) / (b * factor) == a / b
 }
 
 // Two positions in a list of marks.
