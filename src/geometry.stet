@@ -1,5 +1,6 @@
 // Rectangles of pixels, and moving them between a scan and its photo's shared frame. In both, x
-// runs right and y runs down.
+// runs right and y runs down. round_trip.stet and magnifying.stet prove what follows from the
+// claims here.
 import json { Json }
 import sql { Row }
 
@@ -9,22 +10,42 @@ pub type Offset = Int where -1_000_000 <= it <= 1_000_000
 pub type QuarterTurns = Int where 0 <= it <= 3
 pub type Scale = Int where 1 <= it <= 1000
 
-pub data Dimensions { width: Length, height: Length }
-pub Dimensions is Row
-
-spec fn Dimensions.has_pixel(self, x: Int, y: Int) -> Bool { 0 <= x < @width and 0 <= y < @height }
-
-pub fn Dimensions.fits_at(self, scale: Scale) -> Bool {
-  @width * scale <= 1_000_000 and @height * scale <= 1_000_000
-}
+// ## Rectangles
 
 // Covers the pixels from (x, y) up to, but not including, (x + width, y + height).
 pub data Rect { x: Int, y: Int, width: Length, height: Length }
 pub Rect is Json
 pub Rect is Row
 
-pub spec fn Rect.has_pixel(self, x: Int, y: Int) -> Bool {
-  @x <= x < @x + @width and @y <= y < @y + @height
+pub fn Rect.area(self) -> Int { @width * @height }
+
+fn Rect.right(self) -> Int { @x + @width }
+fn Rect.bottom(self) -> Int { @y + @height }
+
+pub fn Rect.shared_area(self, other: Rect) -> Int {
+  claim result == exact_shared_area(self, other)
+
+  columns = min(@right(), other.right()) - max(@x, other.x)
+  rows = min(@bottom(), other.bottom()) - max(@y, other.y)
+  max(0, columns) * max(0, rows)
+}
+
+// ## Scans, and where they lie
+
+pub data Dimensions { width: Length, height: Length }
+pub Dimensions is Row
+
+pub fn Dimensions.fits_at(self, scale: Scale) -> Bool {
+  @width * scale <= 1_000_000 and @height * scale <= 1_000_000
+}
+
+// Whether all of `rect` is on a scan of this size.
+pub fn Dimensions.holds(self, rect: Rect) -> Bool {
+  claim result
+    == (@has_pixel(rect.x, rect.y)
+      and @has_pixel(rect.x + rect.width - 1, rect.y + rect.height - 1))
+
+  0 <= rect.x <= @width - rect.width and 0 <= rect.y <= @height - rect.height
 }
 
 // How a scan lies in the shared frame. It's turned clockwise, each of its pixels becomes a square
@@ -38,48 +59,6 @@ pub data Placement {
 } where scan.fits_at(scale)
 
 pub Placement is Row
-
-// Where one pixel of a scan goes, a quarter turn at a time. Each turn makes the bottom row the left
-// column, and swaps the scan's sides.
-spec fn turn_pixel(x: Int, y: Int, width: Int, height: Int, turns: Int) -> (Int, Int) {
-  if turns <= 0 { (x, y) } else { turn_pixel(height - 1 - y, x, height, width, turns - 1) }
-}
-
-// Whether the square that a pixel of the scan becomes shares a pixel of the frame with `rect`.
-pub spec fn Placement.lands_on(self, x: Int, y: Int, rect: Rect) -> Bool {
-  (turned_x, turned_y) = turn_pixel(x, y, @scan.width, @scan.height, @quarter_turns)
-  (left, top) = (turned_x * @scale + @x, turned_y * @scale + @y)
-  rect.x - @scale < left < rect.x + rect.width and rect.y - @scale < top < rect.y + rect.height
-}
-
-// The left, top, right and bottom edges in the frame of a rectangle of the scan's pixels.
-pub spec fn Placement.edges_of(self, rect: Rect) -> (Int, Int, Int, Int) {
-  (right, bottom) = (rect.x + rect.width - 1, rect.y + rect.height - 1)
-  first = turn_pixel(rect.x, rect.y, @scan.width, @scan.height, @quarter_turns)
-  last = turn_pixel(right, bottom, @scan.width, @scan.height, @quarter_turns)
-  (
-    min(first.0, last.0) * @scale + @x,
-    min(first.1, last.1) * @scale + @y,
-    (max(first.0, last.0) + 1) * @scale + @x,
-    (max(first.1, last.1) + 1) * @scale + @y,
-  )
-}
-
-// Whether the two rectangles are exactly the same part of the print.
-pub spec fn Placement.puts_at(self, on_scan: Rect, in_frame: Rect) -> Bool {
-  Rect { x, y, width, height } = in_frame
-  @edges_of(on_scan) == (x, y, x + width, y + height)
-}
-
-// Whether `on_scan` covers all of `in_frame`, with no row or column to spare.
-pub spec fn Placement.just_covers(self, on_scan: Rect, in_frame: Rect) -> Bool {
-  Rect { x, y, width, height } = in_frame
-  (left, top, right, bottom) = @edges_of(on_scan)
-  0 <= x - left < @scale
-    and 0 <= y - top < @scale
-    and 0 <= right - (x + width) < @scale
-    and 0 <= bottom - (y + height) < @scale
-}
 
 // `rect` can't be larger than the scan.
 pub fn Placement.to_frame(self, rect: Rect) -> Rect {
@@ -108,13 +87,6 @@ fn whole_pixels(start: Int, length: Length, scale: Scale) -> (Int, Length) {
   (first, (start + length).ceil_div(scale) - first)
 }
 
-// Whether some pixel of the scan lands on `rect`, which is in the frame.
-pub spec fn Placement.reaches(self, rect: Rect) -> Bool {
-  any x in 0..@scan.width {
-    any y in 0..@scan.height { @lands_on(x, y, rect) }
-  }
-}
-
 pub fn Placement.shows_part_of(self, rect: Rect) -> Bool {
   claim result == @reaches(rect)
 
@@ -126,13 +98,6 @@ pub fn Placement.shows_part_of(self, rect: Rect) -> Bool {
   prove if on_scan.has_pixel(x, y) and @scan.has_pixel(x, y) { @reaches(rect) }
 
   on_scan.shared_area(Rect { x: 0, y: 0, width: @scan.width, height: @scan.height }) > 0
-}
-
-// Whether `rect`'s center lands on `target`'s, or else half a pixel to the left of it or above it.
-spec fn Placement.centers(self, rect: Rect, target: Rect) -> Bool {
-  (left, top, right, bottom) = @edges_of(rect)
-  0 <= (2 * target.x + target.width) - (left + right) <= 1
-    and 0 <= (2 * target.y + target.height) - (top + bottom) <= 1
 }
 
 // Moves the scan until `rect`, which is on it, is centered on `target`, which is in the frame.
@@ -170,78 +135,14 @@ fn turn(rect: Rect, picture: Dimensions, quarter_turns: QuarterTurns) -> Rect {
   }
 }
 
-pub proof fn round_trip_is_exact(placement: Placement, rect: Rect) {
-  claim if placement.to_frame(rect) returns in_frame {
-    if placement.to_scan(in_frame) returns back { back == rect }
-  } by {
-    if placement.to_frame(rect) returns in_frame {
-      if placement.to_scan(in_frame) returns back {
-        same_pixels_same_rect(placement, back, rect, in_frame)
-      }
-    }
-  }
+// ## The terms that the claims use
+// These never run. They say what the code above should do, and share none of it.
 
-  // A scaled scan can't show all that the frame can.
-  claim if placement.scale == 1 {
-    if placement.to_scan(rect) returns on_scan {
-      if placement.to_frame(on_scan) returns back { back == rect }
-    }
-  }
+pub spec fn Rect.has_pixel(self, x: Int, y: Int) -> Bool {
+  @x <= x < @x + @width and @y <= y < @y + @height
 }
 
-// The harm that rounding has to avoid: a carried face loses a pixel, or gains one that isn't its
-// own.
-pub proof fn covers_just_its_pixels(
-  placement: Placement,
-  on_scan: Rect,
-  in_frame: Rect,
-  x: Int,
-  y: Int,
-) {
-  require placement.just_covers(on_scan, in_frame)
-  claim on_scan.has_pixel(x, y) == placement.lands_on(x, y, in_frame)
-}
-
-// A box that's moved to the frame has the same pixels, and is only turned and scaled.
-pub proof fn moved_box_is_the_same(placement: Placement, on_scan: Rect, in_frame: Rect) {
-  require placement.puts_at(on_scan, in_frame)
-  claim placement.just_covers(on_scan, in_frame)
-
-  spec sides = (on_scan.width * placement.scale, on_scan.height * placement.scale)
-  claim (in_frame.width, in_frame.height)
-    == if placement.quarter_turns % 2 == 0 { sides } else { (sides.1, sides.0) }
-}
-
-// So `just_covers` leaves no room for a box to be a pixel off.
-pub proof fn same_pixels_same_rect(placement: Placement, a: Rect, b: Rect, in_frame: Rect) {
-  require placement.just_covers(a, in_frame) and placement.just_covers(b, in_frame)
-  claim a == b
-}
-
-// Nor does `puts_at` for a box on its scan to be in two places in the frame.
-pub proof fn one_place_in_frame(placement: Placement, on_scan: Rect, a: Rect, b: Rect) {
-  require placement.scan.holds(on_scan)
-  require placement.puts_at(on_scan, a) and placement.puts_at(on_scan, b)
-  claim a == b
-}
-
-// Whether all of `rect` is on a scan of this size.
-pub fn Dimensions.holds(self, rect: Rect) -> Bool {
-  claim result
-    == (@has_pixel(rect.x, rect.y)
-      and @has_pixel(rect.x + rect.width - 1, rect.y + rect.height - 1))
-
-  0 <= rect.x <= @width - rect.width and 0 <= rect.y <= @height - rect.height
-}
-
-// The lemma above only covers calls that return. For a box on its scan, they always do.
-pub fn comes_back(placement: Placement, rect: Rect) -> Bool {
-  require placement.scan.holds(rect)
-  claim never panics
-  claim result
-
-  placement.to_scan(placement.to_frame(rect)) == rect
-}
+spec fn Dimensions.has_pixel(self, x: Int, y: Int) -> Bool { 0 <= x < @width and 0 <= y < @height }
 
 // How many pixels two rectangles have in common.
 pub spec fn exact_shared_area(a: Rect, b: Rect) -> Int {
@@ -250,15 +151,58 @@ pub spec fn exact_shared_area(a: Rect, b: Rect) -> Int {
   columns * rows
 }
 
-pub fn Rect.shared_area(self, other: Rect) -> Int {
-  claim result == exact_shared_area(self, other)
-
-  columns = min(@right(), other.right()) - max(@x, other.x)
-  rows = min(@bottom(), other.bottom()) - max(@y, other.y)
-  max(0, columns) * max(0, rows)
+// Where one pixel of a scan goes, a quarter turn at a time. Each turn makes the bottom row the left
+// column, and swaps the scan's sides.
+spec fn turn_pixel(x: Int, y: Int, width: Int, height: Int, turns: Int) -> (Int, Int) {
+  if turns <= 0 { (x, y) } else { turn_pixel(height - 1 - y, x, height, width, turns - 1) }
 }
 
-pub fn Rect.area(self) -> Int { @width * @height }
+// Whether the square that a pixel of the scan becomes shares a pixel of the frame with `rect`.
+pub spec fn Placement.lands_on(self, x: Int, y: Int, rect: Rect) -> Bool {
+  (turned_x, turned_y) = turn_pixel(x, y, @scan.width, @scan.height, @quarter_turns)
+  (left, top) = (turned_x * @scale + @x, turned_y * @scale + @y)
+  rect.x - @scale < left < rect.x + rect.width and rect.y - @scale < top < rect.y + rect.height
+}
 
-fn Rect.right(self) -> Int { @x + @width }
-fn Rect.bottom(self) -> Int { @y + @height }
+// Whether some pixel of the scan lands on `rect`, which is in the frame.
+pub spec fn Placement.reaches(self, rect: Rect) -> Bool {
+  any x in 0..@scan.width {
+    any y in 0..@scan.height { @lands_on(x, y, rect) }
+  }
+}
+
+// The left, top, right and bottom edges in the frame of a rectangle of the scan's pixels.
+pub spec fn Placement.edges_of(self, rect: Rect) -> (Int, Int, Int, Int) {
+  (right, bottom) = (rect.x + rect.width - 1, rect.y + rect.height - 1)
+  first = turn_pixel(rect.x, rect.y, @scan.width, @scan.height, @quarter_turns)
+  last = turn_pixel(right, bottom, @scan.width, @scan.height, @quarter_turns)
+  (
+    min(first.0, last.0) * @scale + @x,
+    min(first.1, last.1) * @scale + @y,
+    (max(first.0, last.0) + 1) * @scale + @x,
+    (max(first.1, last.1) + 1) * @scale + @y,
+  )
+}
+
+// Whether the two rectangles are exactly the same part of the print.
+pub spec fn Placement.puts_at(self, on_scan: Rect, in_frame: Rect) -> Bool {
+  Rect { x, y, width, height } = in_frame
+  @edges_of(on_scan) == (x, y, x + width, y + height)
+}
+
+// Whether `on_scan` covers all of `in_frame`, with no row or column to spare.
+pub spec fn Placement.just_covers(self, on_scan: Rect, in_frame: Rect) -> Bool {
+  Rect { x, y, width, height } = in_frame
+  (left, top, right, bottom) = @edges_of(on_scan)
+  0 <= x - left < @scale
+    and 0 <= y - top < @scale
+    and 0 <= right - (x + width) < @scale
+    and 0 <= bottom - (y + height) < @scale
+}
+
+// Whether `rect`'s center lands on `target`'s, or else half a pixel to the left of it or above it.
+spec fn Placement.centers(self, rect: Rect, target: Rect) -> Bool {
+  (left, top, right, bottom) = @edges_of(rect)
+  0 <= (2 * target.x + target.width) - (left + right) <= 1
+    and 0 <= (2 * target.y + target.height) - (top + bottom) <= 1
+}

@@ -12,15 +12,6 @@ pub spec fn may_combine(a: Mark, b: Mark) -> Bool {
   a.scan_id != b.scan_id and 2 * shared >= covered
 }
 
-// The harm that the rule has to prevent: a face joins one that's elsewhere in the picture, or a
-// large box swallows a small one, as a mother's might her baby's.
-pub proof fn combined_boxes_are_alike(a: Mark, b: Mark) {
-  require may_combine(a, b)
-  claim a.rect.has_pixel(max(a.rect.x, b.rect.x), max(a.rect.y, b.rect.y))
-  claim b.rect.has_pixel(max(a.rect.x, b.rect.x), max(a.rect.y, b.rect.y))
-  claim a.rect.area() <= 2 * b.rect.area() and b.rect.area() <= 2 * a.rect.area()
-}
-
 fn can_combine(a: Mark, b: Mark) -> Bool {
   claim result == may_combine(a, b)
 
@@ -199,4 +190,13 @@ pub fn match_faces(marks: [Mark]) -> List<Size> {
   }
 
   grouping.face_of
+}
+
+// The harm that `may_combine` has to prevent: a face joins one that's elsewhere in the picture, or
+// a large box swallows a small one, as a mother's might her baby's.
+pub proof fn combined_boxes_are_alike(a: Mark, b: Mark) {
+  require may_combine(a, b)
+  claim a.rect.has_pixel(max(a.rect.x, b.rect.x), max(a.rect.y, b.rect.y))
+  claim b.rect.has_pixel(max(a.rect.x, b.rect.x), max(a.rect.y, b.rect.y))
+  claim a.rect.area() <= 2 * b.rect.area() and b.rect.area() <= 2 * a.rect.area()
 }

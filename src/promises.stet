@@ -4,6 +4,7 @@ import json
 import ./catalog { Photo, Saved }
 import ./faces { Face }
 import ./geometry { Placement, Rect }
+import ./round_trip
 import ./spots
 import ./votes
 import ./views { FaceView, NameView, PhotoView, ScanView }
@@ -26,7 +27,7 @@ pub proof fn boxes_are_shown_as_drawn(saved: Saved, photo: Photo, reply: PhotoVi
   prove every placement: Placement, a: Rect, b: Rect, in_frame: Rect {
     if placement.just_covers(a, in_frame) and placement.just_covers(b, in_frame) { a == b }
   } by {
-    geometry.same_pixels_same_rect(placement, a, b, in_frame)
+    round_trip.same_pixels_same_rect(placement, a, b, in_frame)
   }
 }
 
