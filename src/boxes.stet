@@ -6,7 +6,7 @@ import server/http { Created }
 import server/row
 import server/verbs { Verbs }
 import ./access { Cousin }
-import ./catalog
+import ./catalog { FaceIds }
 import ./geometry { Length, Rect }
 import ./names { Name }
 import ./quotas
@@ -101,8 +101,9 @@ fn vote(cousin: Cousin, edit tx: Tx, id: Int, new: Vote) {
 
   // It only takes the caller's names, and only from this face.
   claim before take_back(_, whose, cleared) {
-    whose.id == cousin.id
-      and any catalog.face_with_box(_, asked) returned face { asked == id and cleared == face.1 }
+    whose.id == cousin.id and any catalog.face_with_box(_, asked) returned face {
+      asked == id and cleared == face.box_ids
+    }
   }
 
   // It only gives the vote's name, and only to its box or one that the caller had named.
@@ -114,7 +115,7 @@ fn vote(cousin: Cousin, edit tx: Tx, id: Int, new: Vote) {
       })
   }
 
-  (photo_id, box_ids) = catalog.face_with_box(edit tx, id)
+  FaceIds { photo_id, box_ids } = catalog.face_with_box(edit tx, id)
   had = take_back(edit tx, cousin, box_ids)
   to_name = votes.boxes_to_name(had, id, names.key(new.name))
   for done, box_id in to_name {
@@ -130,8 +131,8 @@ fn vote(cousin: Cousin, edit tx: Tx, id: Int, new: Vote) {
 
 // Takes back every name that the cousin gave the box's face.
 fn withdraw_vote(cousin: Cousin, edit tx: Tx, id: Int) {
-  (_, box_ids) = catalog.face_with_box(edit tx, id)
-  _ = take_back(edit tx, cousin, box_ids)
+  face = catalog.face_with_box(edit tx, id)
+  _ = take_back(edit tx, cousin, face.box_ids)
 }
 
 // Deletes the cousin's tags on these boxes, and returns what they were.

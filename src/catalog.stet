@@ -124,11 +124,13 @@ fn tags_by_box(rows: [TagRow]) -> Map<Int, List<Tag>> {
   tags
 }
 
-// Returns the id of the box's photo, and the ids of all the boxes of its face.
-pub fn face_with_box(edit tx: Tx, box_id: Int) -> (Int, List<Int>) {
+// A face has no row of its own, so it's known by its photo and all of its boxes.
+pub data FaceIds { photo_id: Int, box_ids: List<Int> }
+
+pub fn face_with_box(edit tx: Tx, box_id: Int) -> FaceIds {
   box = box_row(edit tx, box_id)
   whole = photo(edit tx, scan(edit tx, box.scan_id).photo_id)
   face = whole.faces.first_where(each => each.boxes.any(member => member.id == box_id))
     else panic("every box is in a face")
-  (whole.id, face.boxes.map(member => member.id))
+  FaceIds { photo_id: whole.id, box_ids: face.boxes.map(member => member.id) }
 }
