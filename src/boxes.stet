@@ -1,11 +1,12 @@
 // Cousins draw boxes around faces, on anyone's scans, and say who each one is.
 import error
 import json { Json }
+import sql
 import server/db { Tx }
 import server/http { Created }
 import server/row
 import server/verbs { Verbs }
-import ./access { Cousin }
+import ./access { Cousin, Tags }
 import ./catalog { FaceIds }
 import ./geometry { Length, Rect }
 import ./names { Name }
@@ -42,17 +43,13 @@ fn draw_box(cousin: Cousin, edit tx: Tx, scan_id: Int, new: NewBox) -> Created<D
 
 // A cousin can delete a box that they drew, unless another's name would go with it.
 fn delete_box(cousin: Cousin, edit tx: Tx, id: Int) {
-  me = access.id_of(cousin)
   drawn_by = error.found(tx.one<Int>("select cousin_id from {access.boxes()} where id = {id}"))
-  if drawn_by != me {
+  if drawn_by != access.id_of(cousin) {
     fail error.forbidden("only the cousin who drew a box can delete it")
   }
 
-  others =
-    tx.one<Int>("select id from {access.tags()} where box_id = {id} and cousin_id <> {me} limit 1")
-  if others is not none {
-    fail error.conflict("another cousin has named that box", code: "named_by_others")
-  }
+  tags = access.tags().where("box_id = {id}")
+  check_all_own(edit tx, cousin, tags, "another cousin has named that box")
 
   tx.execute("delete from {access.own_tags(cousin)} where box_id = {id}")
   tx.must_change("delete from {access.own_boxes(cousin)} where id = {id}")
@@ -60,13 +57,9 @@ fn delete_box(cousin: Cousin, edit tx: Tx, id: Int) {
 
 // Deletes every box on one of the cousin's scans, unless another's name would go with them.
 pub fn clear_scan(edit tx: Tx, cousin: Cousin, scan_id: Int) {
-  others = tx.one<Int>("""
-    select tag.id from {access.tags()} join {access.boxes()} on box.id = tag.box_id
-    where box.scan_id = {scan_id} and tag.cousin_id <> {access.id_of(cousin)} limit 1
-    """)
-  if others is not none {
-    fail error.conflict("another cousin has named a box on that scan", code: "named_by_others")
-  }
+  tags = access.tags()
+    .where("box_id in (select box.id from {access.boxes()} where box.scan_id = {scan_id})")
+  check_all_own(edit tx, cousin, tags, "another cousin has named a box on that scan")
 
   tx.execute("""
     delete from {access.own_tags(cousin)}
@@ -74,6 +67,13 @@ pub fn clear_scan(edit tx: Tx, cousin: Cousin, scan_id: Int) {
     """)
 
   tx.execute("delete from {access.boxes_on_own_scans(cousin)} where scan_id = {scan_id}")
+}
+
+// Only the cousin who gave a name can take it back. So a deletion is refused, for this reason, if
+// any of the tags that would go with it is another's.
+fn check_all_own(edit tx: Tx, cousin: Cousin, tags: sql.Rows<Tags>, take reason: error.Sentence) {
+  other = tx.one<Int>("select id from {tags} where cousin_id <> {access.id_of(cousin)} limit 1")
+  if other is not none { fail error.conflict(reason, code: "named_by_others") }
 }
 
 fn add_tag(edit tx: Tx, cousin: Cousin, box_id: Int, name: Name) {

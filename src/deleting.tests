@@ -178,6 +178,17 @@ test "deleting a scan never takes another cousin's name with it" {
   })
 }
 
+test "the refusal for another cousin's name says whether a box or a scan was to go" {
+  with_server(() => {
+    (ann, bo) = (enrolled("Ann"), enrolled("Bo"))
+    scan = enter_picnic(ann)
+    vote_for(bo, 1, "Lily")
+    expect ann.delete("/boxes/1").text_at("error") == "another cousin has named that box"
+    expect delete_with_boxes(ann, scan).text_at("error")
+      == "another cousin has named a box on that scan"
+  })
+}
+
 // Ann deletes her scan while another request is made, in many orders. Returns her reply first.
 fn delete_during(ann: TestClient, scan: Int, other: fn() -> Reply) -> List<Reply> {
   delay = Duration.from_ms(each(0, 2, 100))

@@ -18,7 +18,8 @@ import ./boxes
 import ./photos
 import ./scans
 
-// Only these requests can write the saved names and boxes, so a merge can't.
+// Only these functions can write the saved names and boxes, so a merge can't. Each is a route's
+// handler, apart from `clear_scan`, which is a step of deleting a scan.
 claim never uses access.own_tags except [
   boxes.draw_box,
   boxes.delete_box,
