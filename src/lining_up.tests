@@ -100,6 +100,9 @@ test "a scan needs both x and y, or else line_up" {
     for (scan, field) in cases {
       expect refused([at(1, 5, 5), scan], 400).text_at("field") == "scans[1].{field}"
     }
+
+    expect refused([lined_up(2, 3, 1).put("x", 0)], 400).body
+      == `{"error":"scans[0].line_up: can't go with x or y","field":"scans[0].line_up"}`
   })
 }
 

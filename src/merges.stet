@@ -81,8 +81,8 @@ type Position = typed(Offset, Offset) | lined_up(LineUp)
 // `path` is where the scan is in the request.
 fn position_of(scan: Placed, path: Str) -> Position {
   if scan.line_up is some(boxes) {
-    alone = if scan.x is none and scan.y is none { some(boxes) } else { none }
-    return :lined_up(error.check_field("{path}.line_up", alone, "can't go with x or y"))
+    if scan.x is none and scan.y is none { return :lined_up(boxes) }
+    fail error.with_field(error.bad_request("can't go with x or y"), "{path}.line_up")
   }
 
   x = error.check_field("{path}.x", scan.x, "is needed")
