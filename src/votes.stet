@@ -8,12 +8,7 @@ pub Tag is Row
 
 // One of a face's competing names. A merge can bring together boxes that a cousin named
 // differently. They're then a voter for their latest name, and `earlier` for the others.
-pub data Candidate {
-  name: Text,
-  oldest_tag_id: Int,
-  voters: Set<Text> = Set(),
-  earlier: Set<Text> = Set(),
-}
+pub data Candidate { name: Text, voters: Set<Text> = Set(), earlier: Set<Text> = Set() }
 
 pub spec fn is_latest(tag: Tag, tags: [Tag]) -> Bool {
   every other in tags {
@@ -78,6 +73,9 @@ pub fn tally(tags: [Tag]) -> Map<Text, Candidate> {
 
   latest = latest_tags(tags)
   var names = Map<Text, Candidate>()
+
+  // The id of each name's oldest tag so far. It's by position, so a long key is only hashed once.
+  var oldest_ids = List<Int>()
   for done, tag in tags {
     invariant every seen in tags[..done] {
       names.get(seen.key) is some(found)
@@ -88,13 +86,16 @@ pub fn tally(tags: [Tag]) -> Map<Text, Candidate> {
         }
     }
 
-    invariant every key, candidate in names {
+    invariant oldest_ids.size == names.size
+    invariant every at, id in oldest_ids {
       any seen in tags {
-        seen.key == key and seen.name == candidate.name and seen.id == candidate.oldest_tag_id
+        seen.key == names.key_at(at) and seen.name == names.value_at(at).name and seen.id == id
       }
     }
 
-    invariant every seen in tags[..done] { names[seen.key].oldest_tag_id <= seen.id }
+    invariant every seen in tags[..done] {
+      names.position(seen.key) is some(at) and oldest_ids[at] <= seen.id
+    }
 
     invariant every key, candidate in names {
       every cousin in candidate.voters { latest.get(cousin) is some(vote) and vote.key == key }
@@ -106,11 +107,13 @@ pub fn tally(tags: [Tag]) -> Map<Text, Candidate> {
       }
     }
 
-    edit candidate =
-      names.get_or_insert(tag.key, Candidate { name: tag.name, oldest_tag_id: tag.id })
-    if tag.id < candidate.oldest_tag_id {
+    at = names.position_or_insert(tag.key, Candidate { name: tag.name })
+    if at == oldest_ids.size { oldest_ids.push(tag.id) }
+
+    edit candidate = names.value_at(at)
+    if tag.id < oldest_ids[at] {
       candidate.name = tag.name
-      candidate.oldest_tag_id = tag.id
+      oldest_ids[at] = tag.id
     }
 
     if latest[tag.cousin].key == tag.key {
@@ -124,14 +127,14 @@ pub fn tally(tags: [Tag]) -> Map<Text, Candidate> {
 }
 
 // Each cousin's latest tag.
-fn latest_tags(tags: [Tag]) -> Map<Text, Tag> {
+fn latest_tags(tags: [Tag]) -> Map<Str, read Tag> {
   claim every tag in tags {
     result.get(tag.cousin) is some(latest) and latest.id >= tag.id
   }
 
   claim every cousin, tag in result { tag.cousin == cousin and tags.has(tag) }
 
-  var latest = Map<Text, Tag>()
+  var latest = Map<Str, read Tag>()
   for tag in tags {
     if not (latest.get(tag.cousin) is some(found) and found.id > tag.id) {
       latest[tag.cousin] = tag
