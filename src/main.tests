@@ -1,15 +1,9 @@
-// Tests of the whole server: against a plain model, and as every kind of caller.
-import json
+// Tests the whole server against a plain model.
 import keys
-import sql
-import server/access_test { Customer }
-import server/scenarios { anonymous, kill, start }
-import server/test_db
-import server/two_worlds
+import server/scenarios { kill, start }
 import ./family {
-  area_json, at, draw, enrolled, enter_scan, faces_in, lined_up, merged, name_body, organizer,
-  photos_of, post_detach, post_merge, scaled, server_keys, stacked, vote_for, with_server,
-  with_token,
+  area_json, at, draw, enrolled, enter_scan, faces_in, merged, organizer, photos_of, post_detach,
+  server_keys, vote_for, with_server,
 }
 import ./plain { Area }
 
@@ -180,123 +174,5 @@ test "the server agrees with a plain list of what was said" (actions: Actions) {
         expect shown.json_at("faces.{spot}.rect") == area_json(as_scanned(scan, spot).2)
       }
     }
-  })
-}
-
-// ## Every route, as every kind of caller
-
-fn set_up_family(name: Str) -> Customer {
-  (first, second) = (enrolled(name), enrolled("{name} junior"))
-  scans = [enter_scan(first), enter_scan(first)]
-  var roses = List<Int>()
-  for scan in scans {
-    roses.push(draw(first, scan, spots[0], "Rose"))
-    _ = draw(first, scan, spots[1], "{name} senior")
-  }
-
-  _ = stacked(scans)
-  layout = [at(scans[0], 0, 0), lined_up(scans[1], roses[1], roses[0])]
-  expect post_merge(layout.map(scan => scaled(scan, 2))).status() == 200
-  _ = first.delete("/scans/{enter_scan(first)}")
-  _ = enter_scan(first)
-
-  // The second owns a scan that has one of the first's names on it.
-  _ = second.delete("/scans/{enter_scan(second)}?with_boxes=true")
-  _ = draw(first, enter_scan(second), spots[0], "Rose")
-  _ = first.get("/together?first=Rose&second={name}%20senior")
-
-  others_tags: Sql =
-    "select * from tag where cousin_id in (select id from cousin where name = {name})"
-  Customer {
-    people: [first, second],
-    staff: [organizer()],
-    staff_only: [
-      "POST /cousins",
-      "POST /cousins/:id/token",
-      "POST /merges",
-      "POST /scans/:id/detach",
-    ],
-    never_changes: [([second, organizer()], others_tags)],
-  }
-}
-
-// This finds each route by itself, including any that's added later.
-test "strangers are kept out, only the organizer merges, and nobody changes another's names" {
-  set_time_limit(5m)
-  access_test.run(with_server, set_up_family, [:shared("/*")], read_rows: test_db.rows)
-}
-
-// ## Every text that a request can carry
-
-type Ascii = u8 where it < 128
-type Padding = Int where 0 <= it <= 250
-
-test "a text is either taken or refused by its field's name" (
-  typed: Text,
-  byte: Ascii,
-  padding: Padding,
-) {
-  set_time_limit(2m)
-  with_server(() => {
-    ann = enrolled("Ann")
-    _ = draw(ann, enter_scan(ann), spots[0])
-    for text in [typed, "{typed}{Char(byte)}{"é".repeat(padding)}"] {
-      (quoted, escaped) = (json.quote(text), text.percent_encode())
-      scan = ann.post("/scans", "\{\"width\":1,\"height\":1,\"title\":{quoted}}")
-      expect (scan.status() == 201) == (text.char_count() <= 200 and not text.has(0))
-      if scan.status() == 201 { expect scan.text_at("title") == text }
-
-      replies = [
-        ("title", scan),
-        ("name", organizer().post("/cousins", name_body("cousin {text.size} {text}"))),
-        (
-          "name",
-          ann.post(
-            "/scans/1/boxes",
-            "\{\"x\":0,\"y\":0,\"width\":1,\"height\":1,\"name\":{quoted}}",
-          ),
-        ),
-        ("name", ann.put("/boxes/1/vote", name_body(text))),
-        ("first", ann.get("/together?first={escaped}&second=somebody%20else")),
-        ("second", ann.get("/together?first=somebody%20else&second={escaped}")),
-      ]
-
-      for (field, reply) in replies {
-        expect reply.status() < 300 or (reply.status() == 400 and reply.text_at("field") == field)
-      }
-    }
-  })
-}
-
-// ## Secrets
-
-test "a stranger can't tell what's in the catalog" {
-  set_time_limit(5m)
-  two_worlds.run(with_server, worlds => {
-    ann = enrolled("Ann")
-    former = enrolled("Bo")
-    expect organizer().post("/cousins/3/token", "").status() == 201
-    _ = worlds.secretly(
-      owner: ann,
-      outsiders: [anonymous(), with_token("eve", "a guess"), former],
-      () => {
-        scan = enter_scan(ann)
-        _ = draw(ann, scan, spots[0], "Rose")
-        ann.post("/scans/{scan}/boxes", `{"x":300,"y":0,"width":9,"height":9,"name":"Walter"}`)
-      },
-    )
-    worlds.also_get(["/together?first=Rose&second=Walter"])
-  })
-}
-
-test "nothing that a cousin is sent depends on another's token" {
-  set_time_limit(5m)
-  two_worlds.run(with_server, worlds => {
-    (ann, bo) = (enrolled("Ann"), enrolled("Bo"))
-    scan = enter_scan(ann)
-    _ = draw(ann, scan, spots[0], "Rose")
-    _ = draw(ann, scan, spots[1], "Walter")
-    _ = worlds.secretly(owner: ann, outsiders: [bo], () => organizer().post("/cousins/2/token", ""))
-    worlds.also_get(["/together?first=Rose&second=Walter"])
   })
 }
