@@ -11,6 +11,11 @@ import ./plain { Area }
 import ./rects { area_of }
 import ./views { Fit, NameView, PhotoView, ScanView }
 
+// The cousins who act in a generated scene, and the people whom they name. Both are in alphabetical
+// order, as the server lists them.
+pub type Relative = ann | bo
+pub type Person = lily | rose | walter
+
 const organizer_token: Str = "the organizer's token for tests"
 
 // The test database accepts any client, so its password is empty.

@@ -1,11 +1,13 @@
-// A plain model of the whole catalog, which says what each reply and each saved name should be.
-// regrouping.tests runs it beside the server.
+// A slow model of the whole catalog, which works out the faces a pixel at a time, and says what
+// each reply and each saved name should be. regrouping.tests runs it beside the server on a tiny,
+// crowded print, where boxes move between faces.
+//
+// It follows the same rules for boxes as the server does, so ledger.tests has a simpler check that
+// doesn't depend on them.
+import ./family { Person, Relative }
 import ./plain { Area, Layout, Patch, Pixels }
 import ./rects { rect_of }
 import ./views { BoxView, FaceOnScan, FaceView, Fit, NameView, PhotoView, PlacedScan, ScanView }
-
-pub type Relative = ann | bo
-pub type Person = lily | rose | walter
 
 pub data Scan { id: Int, by: Relative, photo: Int, layout: Layout }
 

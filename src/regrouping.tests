@@ -5,10 +5,10 @@ import keys
 import server/scenarios { TestClient, kill, start }
 import server/test_db
 import ./family {
-  area_json, at, draw, enrolled, faces_in, lined_up, organizer, people, post_detach, post_merge,
-  scaled, scan_body, server_keys, vote_for, with_server,
+  Person, Relative, area_json, at, draw, enrolled, faces_in, lined_up, organizer, people,
+  post_detach, post_merge, scaled, scan_body, server_keys, vote_for, with_server,
 }
-import ./model { Drawn, Model, Person, Relative, Said, Scan, Sighting }
+import ./model { Drawn, Model, Said, Scan, Sighting }
 import ./plain { Layout }
 import ./views { Fit, PhotoView, ScanView }
 

@@ -1,21 +1,20 @@
-// Tests the whole server against a plain model.
+// Runs the server beside a ledger of who said what about which face. One print has two faces, far
+// apart, and four cropped and turned scans that each have a box around both.
+//
+// The ledger is told which face each box is around, and never works that out. So it would notice if
+// the server and model.tests shared a mistake in how they turn or combine boxes. It can't follow a
+// box from one face to another, which is what that model is for.
 import keys
 import server/scenarios { kill, start }
 import ./family {
-  area_json, at, draw, enrolled, enter_scan, faces_in, merged, organizer, photos_of, post_detach,
-  server_keys, vote_for, with_server,
+  Person, Relative, area_json, at, draw, enrolled, enter_scan, faces_in, merged, organizer,
+  photos_of, post_detach, server_keys, vote_for, with_server,
 }
 import ./plain { Area }
 
 with scenarios
 with Keys, keys.KeyChecks = server_keys()
 
-// ## The model
-// One print has two faces, far apart, and four scans that each have a box around both. The model
-// knows which face a box is around, so it has no geometry but for setting that up.
-
-type Relative = ann | bo
-type Person = rose | lily | walter
 type ScanNumber = Int where 0 <= it <= 3
 type Spot = Int where 0 <= it <= 1
 
@@ -53,21 +52,21 @@ fn as_scanned(scan: ScanNumber, spot: Spot) -> (Int, Int, Area) {
 
 fn box_id(scan: Int, spot: Int) -> Int { scan * 2 + spot + 1 }
 
-data Said { by: Relative, scan: Int, spot: Int, person: Person }
+data Entry { by: Relative, scan: Int, spot: Int, person: Person }
 
 // `said` is oldest first.
-data Model { photo_of: List<Int> = [1, 2, 3, 4], said: List<Said> = [] }
+data Ledger { photo_of: List<Int> = [1, 2, 3, 4], said: List<Entry> = [] }
 
-fn Model.scans_in(self, photo: Int) -> List<Int> {
+fn Ledger.scans_in(self, photo: Int) -> List<Int> {
   [0, 1, 2, 3].filter(scan => @photo_of[scan] == photo)
 }
 
-fn Model.about(self, photo: Int, spot: Int) -> List<Said> {
+fn Ledger.about(self, photo: Int, spot: Int) -> List<Entry> {
   @said.filter(each => @photo_of[each.scan] == photo and each.spot == spot)
 }
 
 // What `faces_in` should say of one face.
-fn Model.line(self, photo: Int, spot: Int) -> Text {
+fn Ledger.line(self, photo: Int, spot: Int) -> Text {
   said = @about(photo, spot)
   var entries = List<(Int, Text)>()
   for person in Person.all {
@@ -85,7 +84,7 @@ fn Model.line(self, photo: Int, spot: Int) -> Text {
 }
 
 // What `photos_of` should say of Rose and Walter.
-fn Model.sightings(self) -> List<(Int, Bool)> {
+fn Ledger.sightings(self) -> List<(Int, Bool)> {
   Set.of(@photo_of).keys().sorted().filter_map(photo => {
     (left, right) = (
       Set.of(@about(photo, 0).map(each => each.person)),
@@ -97,8 +96,8 @@ fn Model.sightings(self) -> List<(Int, Bool)> {
   })
 }
 
-// Takes the action in both the model and the server.
-fn Model.apply(edit self, action: Action, clients: [scenarios.TestClient]) {
+// Takes the action in both the ledger and the server.
+fn Ledger.apply(edit self, action: Action, clients: [scenarios.TestClient]) {
   photo_of = copy @photo_of
   match action {
     :name(by, scan, spot, person) => {
@@ -108,11 +107,11 @@ fn Model.apply(edit self, action: Action, clients: [scenarios.TestClient]) {
       @said.retain(each => not had.has(each))
       for each in had {
         if each.scan != scan and (is_correction or each.person == person) {
-          @said.push(Said { ..each, person })
+          @said.push(Entry { ..each, person })
         }
       }
 
-      @said.push(Said { by, scan, spot, person })
+      @said.push(Entry { by, scan, spot, person })
     }
     :withdraw(by, scan, spot) => {
       expect clients[Int(by)].delete("/boxes/{box_id(scan, spot)}/vote").status() == 204
@@ -142,30 +141,30 @@ fn Model.apply(edit self, action: Action, clients: [scenarios.TestClient]) {
   }
 }
 
-test "the server agrees with a plain list of what was said" (actions: Actions) {
+test "the server agrees with a ledger of what was said" (actions: Actions) {
   set_time_limit(5m)
   with_server(() => {
     clients = Relative.all.map(each => enrolled(each.name))
-    var model = Model {}
+    var ledger = Ledger {}
     for scan in 0..4 {
       (width, height, _) = as_scanned(scan, 0)
       id = enter_scan(clients[0], width, height)
 
       // Ann starts with a name on every box, so that any merge has names to gather.
       for spot in 0..2 {
-        person = Person.all[(scan + 2 * spot) % 3]
+        person = [Person.rose, :lily, :walter][(scan + 2 * spot) % 3]
         _ = draw(clients[0], id, as_scanned(scan, spot).2, person.name)
-        model.said.push(Said { by: :ann, scan, spot, person })
+        ledger.said.push(Entry { by: :ann, scan, spot, person })
       }
     }
 
     for action in actions {
-      model.apply(action, clients)
-      for photo in Set.of(model.photo_of) {
-        expect faces_in(photo) == [model.line(photo, 0), model.line(photo, 1)]
+      ledger.apply(action, clients)
+      for photo in Set.of(ledger.photo_of) {
+        expect faces_in(photo) == [ledger.line(photo, 0), ledger.line(photo, 1)]
       }
 
-      expect photos_of("rose", "walter") == model.sightings()
+      expect photos_of("rose", "walter") == ledger.sightings()
     }
 
     for scan in 0..4 {
