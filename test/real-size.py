@@ -1,5 +1,8 @@
 #!/usr/bin/env python3
-"""Runs the built server: cousins who all write at once, and the largest photos."""
+"""Runs the built server: cousins who all write at once, and the largest photos.
+
+Each scene adds the cousins and scans that it needs, so it can run alone.
+"""
 import random
 from concurrent.futures import ThreadPoolExecutor
 from urllib.parse import quote
@@ -11,8 +14,21 @@ def layout(scans):
     return {"scans": [{"id": scan, "quarter_turns": 0, "x": 0, "y": 0} for scan in scans]}
 
 
+def enroll(count, surname):
+    """Adds cousins for one scene, and returns each one's id and token."""
+    return [call(ORGANIZER, "POST", "/cousins", {"name": f"{surname} {n}"}) for n in range(count)]
+
+
+def enroll_ids(count, surname):
+    return [cousin["id"] for cousin in enroll(count, surname)]
+
+
+def first_box(scan):
+    return call(ORGANIZER, "GET", f"/scans/{scan}")["faces"][0]["box_id"]
+
+
 def cousins_at_once():
-    tokens = [call(ORGANIZER, "POST", "/cousins", {"name": f"Cousin {n}"})["token"] for n in range(12)]
+    tokens = [cousin["token"] for cousin in enroll(12, "Cousin")]
     scans = [call(token, "POST", "/scans", {"width": 2000, "height": 100})["id"] for token in tokens]
     photo = call(ORGANIZER, "POST", "/merges", layout(scans))["photo_id"]
 
@@ -31,6 +47,7 @@ def cousins_at_once():
 
 def largest_photo():
     """50 scans, 2,000 boxes that all overlap, and 20,000 different names of the greatest length."""
+    namers = enroll_ids(10, "Large")
     most = 1_000_000
     new_scan = {"title": "𝄞" * 200, "width": most, "height": most}
     scans = [call(ORGANIZER, "POST", "/scans", new_scan)["id"] for _ in range(50)]
@@ -40,7 +57,7 @@ def largest_photo():
         select {scans[0]} + n % 50, 1, n * 7919 % 90001, n * 104729 % 90007, 900000, 900000
         from generate_series(1, 1999) n;
         insert into tag (box_id, cousin_id, name, name_key)
-        select box.id, cousin, name, name from box, generate_series(2, 11) cousin,
+        select box.id, cousin, name, name from box, unnest(array{namers}) cousin,
           lateral (select rpad(box.id || '.' || cousin, 100, '𝄞') as name) named
         where scan_id >= {scans[0]}
         """)
@@ -65,8 +82,9 @@ def largest_photo():
     timed(ORGANIZER, "POST", f"/scans/{scans[1]}/detach")
 
 
-def largest_photo_lined_up():
-    """As large a photo, whose scans have scales from 1 to 1,000. Each is lined up with the one before."""
+def line_up_largest_photo(namers):
+    """Merges 50 scans with scales from 1 to 1,000, each lined up with the one before. They have the same 40
+    faces, and each of `namers` names every box. Returns the photo's id, and its scans' ids."""
     scales = [1, 8, 125, 500, 1000] * 10
     sides = [1_000_000 // scale for scale in scales]
     scans = [call(ORGANIZER, "POST", "/scans", {"width": side, "height": side})["id"] for side in sides]
@@ -80,30 +98,41 @@ def largest_photo_lined_up():
           where id >= {scans[0]} returning id
         )
         insert into tag (box_id, cousin_id, name, name_key)
-        select id, cousin, name, name from boxes, generate_series(2, 11) cousin,
+        select id, cousin, name, name from boxes, unnest(array{namers}) cousin,
           lateral (select rpad(id || '.' || cousin, 100, '𝄞') as name) named
         """)
 
-    boxes = [call(ORGANIZER, "GET", f"/scans/{scan}")["faces"][0]["box_id"] for scan in scans]
+    boxes = [first_box(scan) for scan in scans]
     corner = {"x": -1_000_000, "y": 1_000_000}
     places = [corner] + [{"line_up": {"box_id": box, "with_box_id": last}} for last, box in zip(boxes, boxes[1:])]
     laid = [{"id": scans[n], "quarter_turns": n % 4, "scale": scales[n], **places[n]} for n in range(50)]
     merged = timed(ORGANIZER, "POST", "/merges", {"scans": laid})
     assert merged["scans"] == [{"id": scan, **corner, "boxes": 40, "combined": 40} for scan in scans]
+    return merged["photo_id"], scans
 
-    faces = timed(ORGANIZER, "GET", f"/photos/{merged['photo_id']}")["faces"]
+
+def largest_photo_lined_up():
+    """A photo at the limits is lined up across resolutions, and then read."""
+    photo, scans = line_up_largest_photo(enroll_ids(10, "Lined"))
+    faces = timed(ORGANIZER, "GET", f"/photos/{photo}")["faces"]
     assert [(len(face["boxes"]), len(face["names"])) for face in faces] == [(50, 500)] * 40
     assert len(timed(ORGANIZER, "GET", f"/scans/{scans[-1]}")["faces"]) == 40
 
-    # The organizer's names take the place of one cousin's. A vote then corrects 50 boxes, at the limit on tags.
+
+def largest_correction():
+    """One vote corrects a name on 50 boxes, in a photo that's at the limit on tags."""
+    namers = enroll_ids(10, "Corrected")
+    _, scans = line_up_largest_photo(namers)
+
+    # The organizer's names take the place of one cousin's.
     run_sql(f"""
         with gone as (
-          delete from tag where cousin_id = 2 and box_id in (select id from box where scan_id >= {scans[0]}) returning box_id
+          delete from tag where cousin_id = {namers[0]} returning box_id
         )
         insert into tag (box_id, cousin_id, name, name_key) select box_id, 1, 'Irs', 'irs' from gone
         """)
     corrected = "𝄞. " * 33 + "”"
-    timed(ORGANIZER, "PUT", f"/boxes/{boxes[0]}/vote", {"name": corrected})
+    timed(ORGANIZER, "PUT", f"/boxes/{first_box(scans[0])}/vote", {"name": corrected})
 
     timed(ORGANIZER, "POST", f"/scans/{scans[-1]}/detach")
     faces = call(ORGANIZER, "GET", f"/scans/{scans[-1]}")["faces"]
@@ -113,6 +142,7 @@ def largest_photo_lined_up():
 
 def faces_on_one_spot():
     """2,000 faces are on one spot. All have the name with the longest key, until one gets another."""
+    namers = enroll_ids(10, "Spot")
     name = "\U0001d160" * 100  # Its key has three characters for each of these.
     scan = call(ORGANIZER, "POST", "/scans", {"width": 10, "height": 10})
     first = call(ORGANIZER, "POST", f"/scans/{scan['id']}/boxes", {"x": 0, "y": 0, "width": 9, "height": 9, "name": name})["id"]
@@ -122,7 +152,7 @@ def faces_on_one_spot():
           select {scan['id']}, 1, 0, 0, 9, 9 from generate_series(1, 1999) returning id
         )
         insert into tag (box_id, cousin_id, name, name_key)
-        select boxes.id, cousin, name, name_key from boxes, tag, generate_series(2, 11) cousin where box_id = {first}
+        select boxes.id, cousin, name, name_key from boxes, tag, unnest(array{namers}) cousin where box_id = {first}
         """)
 
     def rival_boxes(path):
@@ -168,16 +198,17 @@ def crowded_faces():
 def largest_deletions():
     """A cousin with 20,000 scans deletes two that have 2,000 boxes. One starts with 20,000 name tags."""
     owner = call(ORGANIZER, "POST", "/cousins", {"name": "Ann"})
+    others = enroll_ids(12, "Other")
     scans = [call(owner["token"], "POST", "/scans", {"width": 10, "height": 10})["id"] for _ in range(2)]
     run_sql(f"""
         insert into scan (cousin_id, title, width, height) select {owner['id']}, '', 10, 10 from generate_series(1, 19998);
         with boxes as (
           insert into box (scan_id, cousin_id, x, y, width, height)
-          select scan, 1 + n % 12, 0, 0, 9, 9 from generate_series(1, 2000) n, unnest(array{scans}) scan
+          select scan, (array{others})[1 + n % 12], 0, 0, 9, 9 from generate_series(1, 2000) n, unnest(array{scans}) scan
           returning id, scan_id
         )
         insert into tag (box_id, cousin_id, name, name_key)
-        select id, cousin, name, name from boxes, unnest(array{[owner['id'], *range(2, 11)]}) cousin,
+        select id, cousin, name, name from boxes, unnest(array{[owner['id'], *others[:9]]}) cousin,
           lateral (select rpad(id || '.' || cousin, 100, '𝄞') as name) named
         where cousin = {owner['id']} or scan_id = {scans[1]}
         """)
@@ -203,6 +234,7 @@ with running_server():
     cousins_at_once()
     largest_photo()
     largest_photo_lined_up()
+    largest_correction()
     faces_on_one_spot()
     faces_that_nearly_join()
     crowded_faces()
