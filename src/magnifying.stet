@@ -76,7 +76,7 @@ pub proof fn magnifying_changes_no_pair(
   factor_cancels(shared * 1_000_000, area_a + area_b - shared, square)
 }
 
-proof fn magnifying_shared_area(a: Rect, b: Rect, large_a: Rect, large_b: Rect, factor: Int) {
+pub proof fn magnifying_shared_area(a: Rect, b: Rect, large_a: Rect, large_b: Rect, factor: Int) {
   require is_magnified(a, large_a, factor) and is_magnified(b, large_b, factor)
   claim exact_shared_area(large_a, large_b) == exact_shared_area(a, b) * (factor * factor)
 
